@@ -1,0 +1,53 @@
+// The hashes of leaves, parents and roots. Each kind has its own first byte, so that one can't be
+// passed off as another. Witnesses keep roots for good, so none of this may ever change.
+pub module
+
+import codec
+import sha256
+
+pub const hash_size = 32
+
+pub data Hash { bytes: [u8; 32] }
+
+pub Hash is Shown {
+  fn text(self) -> Text { codec.hex(@bytes) }
+}
+
+pub Hash is FromText {
+  misfit = "must be 64 hex digits"
+
+  fn read(text: Str) -> Hash? { Hash.from_bytes(try codec.from_hex(text)) }
+}
+
+pub fn Hash.from_bytes(bytes: [u8]) -> Hash? {
+  if bytes.size != hash_size { return none }
+  var hash = Hash { bytes: [0; 32] }
+  for at, byte in bytes { hash.bytes[at] = byte }
+  hash
+}
+
+pub fn leaf_hash(entry: [u8]) -> Hash {
+  var hasher = sha256.Sha256.new()
+  hasher.add([0])
+  hasher.add(entry)
+  Hash { bytes: hasher.digest() }
+}
+
+pub fn parent_hash(left: Hash, right: Hash) -> Hash {
+  var input: [u8; 65] = [1; 65]
+  for at in 0..hash_size {
+    input[1 + at] = left.bytes[at]
+    input[1 + hash_size + at] = right.bytes[at]
+  }
+
+  Hash { bytes: sha256.sha256(input) }
+}
+
+// Bags the peaks, from left to right, into a root. The count is hashed too, so a root fixes how
+// many entries it stands for, and with that the height of each peak.
+pub fn bag(count: Size, peaks: [Hash]) -> Hash {
+  var input: List<u8> = [2]
+  input.put_be64(u64(count))
+  for peak in peaks { input.extend(peak.bytes) }
+  Hash { bytes: sha256.sha256(input) }
+}

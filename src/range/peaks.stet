@@ -1,0 +1,101 @@
+// A Merkle mountain range, of which only the peaks are needed to append and to find the root.
+pub module
+
+part proofs/peaks
+
+import ./hashing { Hash, bag, parent_hash }
+
+// A range of this many entries fills the largest file that can be addressed.
+pub const max_count = 1 << 55
+
+pub type Count = Int where 0 <= it <= max_count
+pub type Height = Int where 0 <= it <= 55
+
+// The top of a perfect binary tree over 2^height leaves. A leaf has height 0.
+pub data Subtree { height: Height, hash: Hash }
+
+pub type Range { pub readonly count: Count = 0, pub readonly peaks: List<Subtree> = [] }
+  claim is_descending(@peaks)
+  claim @count == leaf_count(@peaks)
+
+pub spec fn is_descending(peaks: [Subtree]) -> Bool {
+  every at in 1..peaks.size { peaks[at - 1].height > peaks[at].height }
+}
+
+pub spec fn leaf_count(subtrees: [Subtree]) -> Int { subtrees.sum(subtree => 1 << subtree.height) }
+
+// The hash of the perfect tree over 2^height of these leaves, of which the first is at `first`.
+pub spec fn tree_hash(leaves: [Hash], first: Int, height: Int) -> Hash {
+  decreases height
+
+  if height <= 0 { return leaves.get(first) else Hash { bytes: [0; 32] } }
+  middle = first + (1 << (height - 1))
+  parent_hash(tree_hash(leaves, first, height - 1), tree_hash(leaves, middle, height - 1))
+}
+
+// Whether subtrees that lie side by side from `first` on have the hashes of the leaves below them.
+pub spec fn match_leaves(subtrees: [Subtree], leaves: [Hash], first: Int) -> Bool {
+  last = subtrees.last() else return true
+  earlier = subtrees[..subtrees.size - 1]
+  match_leaves(earlier, leaves, first)
+    and last.hash == tree_hash(leaves, first + leaf_count(earlier), last.height)
+}
+
+pub fn Range.new() -> Range { Range {} }
+
+pub fn Range.root(self) -> Hash { bag(@count, @peaks.map(peak => peak.hash)) }
+
+// A subtree can only come next if it's no higher than the last peak, and there's room for it.
+pub fn Range.can_append(self, height: Height) -> Bool {
+  @count + (1 << height) <= max_count
+    and (@peaks.is_empty() or height <= @peaks[@peaks.size - 1].height)
+}
+
+// Appends a leaf, or a whole subtree at once, and merges peaks of equal height. Adds its hash to
+// `nodes`, and then that of each parent that it completes.
+pub fn Range.append(edit self, subtree: Subtree, edit nodes: List<Hash>) {
+  require @can_append(subtree.height)
+  claim @count == old @count + (1 << subtree.height)
+
+  // Earlier nodes stay as they were, and so does each peak that isn't now under the last one.
+  claim (old nodes).is_prefix_of(nodes)
+  claim @peaks.size > 0 and @peaks[..@peaks.size - 1].is_prefix_of(old @peaks)
+
+  // Each peak's hash goes on being that of the leaves below it.
+  claim every leaves: List<Hash> {
+    if match_leaves(old @peaks, leaves, 0)
+        and subtree.hash == tree_hash(leaves, old @count, subtree.height) {
+      match_leaves(@peaks, leaves, 0)
+    }
+  }
+
+  var top = subtree
+  nodes.push(top.hash)
+  while @peaks.last() is some(left) and left.height == top.height {
+    invariant @peaks.is_prefix_of(old @peaks) and (old nodes).is_prefix_of(nodes)
+    invariant @peaks.is_empty() or top.height <= @peaks[@peaks.size - 1].height
+    invariant leaf_count(@peaks) + (1 << top.height) == @count + (1 << subtree.height)
+
+    invariant every leaves: List<Hash> {
+      if match_leaves(old @peaks, leaves, 0)
+          and subtree.hash == tree_hash(leaves, @count, subtree.height) {
+        match_leaves(@peaks, leaves, 0)
+          and top.hash == tree_hash(leaves, leaf_count(@peaks), top.height)
+      }
+    }
+
+    top = Subtree { height: top.height + 1, hash: parent_hash(left.hash, top.hash) }
+    nodes.push(top.hash)
+    _ = @peaks.pop()
+  }
+
+  @peaks.push(top)
+  @count += 1 << subtree.height
+}
+
+// There's a peak of each height whose bit is set in the count, and of no other.
+pub proof fn peaks_are_set_bits(range: Range, height: Height) {
+  claim range.peaks.any(peak => peak.height == height) == has_bit(u64(range.count), height)
+
+  bits_of_leaf_count(range.peaks, height)
+}
