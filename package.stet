@@ -6,3 +6,4 @@ limits src/main.stet
 
 // The layers, from the bottom up. A restricted one can't reach files or the network.
 folder src/range restricted
+folder src/verifier restricted

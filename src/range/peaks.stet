@@ -14,6 +14,22 @@ pub type Height = Int where 0 <= it <= 55
 // The top of a perfect binary tree over 2^height leaves. A leaf has height 0.
 pub data Subtree { height: Height, hash: Hash }
 
+// What a witness keeps. It's written as COUNT:HASH.
+pub data Root { count: Count, hash: Hash }
+
+pub Root is Shown {
+  fn text(self) -> Text { "{@count}:{@hash}" }
+}
+
+pub Root is FromText {
+  misfit = "must be an entry count, a colon and 64 hex digits"
+
+  fn read(text: Str) -> Root? {
+    (count, some(hash)) = text.cut(':') else return none
+    Root { count: try Count.of(try count.parse_digits(10)), hash: try Hash.read(hash) }
+  }
+}
+
 pub type Range { pub readonly count: Count = 0, pub readonly peaks: List<Subtree> = [] }
   claim is_descending(@peaks)
   claim @count == leaf_count(@peaks)
@@ -41,9 +57,18 @@ pub spec fn match_leaves(subtrees: [Subtree], leaves: [Hash], first: Int) -> Boo
     and last.hash == tree_hash(leaves, first + leaf_count(earlier), last.height)
 }
 
+// Whether each of the subtrees that lie side by side from `first` on is a node of the range.
+pub spec fn are_aligned(subtrees: [Subtree], first: Int) -> Bool {
+  every at, subtree in subtrees {
+    (first + leaf_count(subtrees[..at])) % (1 << subtree.height) == 0
+  }
+}
+
 pub fn Range.new() -> Range { Range {} }
 
-pub fn Range.root(self) -> Hash { bag(@count, @peaks.map(peak => peak.hash)) }
+pub fn Range.root(self) -> Root {
+  Root { count: @count, hash: bag(@count, @peaks.map(peak => peak.hash)) }
+}
 
 // A subtree can only come next if it's no higher than the last peak, and there's room for it.
 pub fn Range.can_append(self, height: Height) -> Bool {
@@ -93,9 +118,52 @@ pub fn Range.append(edit self, subtree: Subtree, edit nodes: List<Hash>) {
   @count += 1 << subtree.height
 }
 
+// This range with the subtrees appended, or none if one of them can't come next.
+pub fn Range.extended(self, subtrees: [Subtree]) -> Range? {
+  claim if are_aligned(subtrees, @count) and @count + leaf_count(subtrees) <= max_count {
+    result is not none
+  }
+
+  claim if result is some(range) { range.count == @count + leaf_count(subtrees) }
+  claim if result is some(range) and range.count == @count { range == self }
+  claim every leaves: List<Hash> {
+    if result is some(range)
+        and match_leaves(@peaks, leaves, 0)
+        and match_leaves(subtrees, leaves, @count) {
+      match_leaves(range.peaks, leaves, 0)
+    }
+  }
+
+  var range = self, nodes = List<Hash>()
+  for at, subtree in subtrees {
+    invariant range.count == @count + leaf_count(subtrees[..at])
+    invariant range.count > @count or range == self
+    invariant every leaves: List<Hash> {
+      if match_leaves(@peaks, leaves, 0) and match_leaves(subtrees[..at], leaves, @count) {
+        match_leaves(range.peaks, leaves, 0)
+      }
+    }
+
+    proof aligned_subtree_fits(range, subtree.height)
+    prove leaf_count(subtrees[..at + 1]) <= leaf_count(subtrees)
+    if not range.can_append(subtree.height) { return none }
+    range.append(subtree, edit nodes)
+  }
+
+  range
+}
+
 // There's a peak of each height whose bit is set in the count, and of no other.
 pub proof fn peaks_are_set_bits(range: Range, height: Height) {
   claim range.peaks.any(peak => peak.height == height) == has_bit(u64(range.count), height)
 
   bits_of_leaf_count(range.peaks, height)
+}
+
+// The root depends only on the leaves, however they were appended.
+pub proof fn same_leaves_same_root(a: Range, b: Range, leaves: List<Hash>) {
+  require a.count == b.count, match_leaves(a.peaks, leaves, 0), match_leaves(b.peaks, leaves, 0)
+  claim a.root() == b.root()
+
+  same_leaves_same_peaks(a.peaks, b.peaks, leaves)
 }

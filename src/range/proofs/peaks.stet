@@ -61,3 +61,56 @@ proof fn bits_of_leaf_count(peaks: [Subtree], height: Height) {
     }
   }
 }
+
+proof fn aligned_subtree_fits(range: Range, height: Height) {
+  claim if range.count % (1 << height) == 0 and range.peaks.last() is some(last) {
+    height <= last.height
+  }
+
+  if range.count % (1 << height) == 0 and range.peaks.last() is some(last) {
+    last_peak_is_lowest_bit(range.peaks)
+    lowest_bit_limits_alignment(range.count, last.height, height)
+  }
+}
+
+proof fn lowest_bit_limits_alignment(count: Count, lowest: Height, height: Height) {
+  require count % (2 << lowest) == 1 << lowest, count % (1 << height) == 0
+  claim height <= lowest by bits
+}
+
+proof fn aligned_to_lowest_bit(count: Count, lowest: Height) {
+  require count % (2 << lowest) == 1 << lowest
+  claim count % (1 << lowest) == 0 by bits
+}
+
+proof fn lowest_bit_is_unique(count: Count, a: Height, b: Height) {
+  require count % (2 << a) == 1 << a, count % (2 << b) == 1 << b
+  claim a == b
+
+  aligned_to_lowest_bit(count, a)
+  aligned_to_lowest_bit(count, b)
+  lowest_bit_limits_alignment(count, a, b)
+  lowest_bit_limits_alignment(count, b, a)
+}
+
+proof fn same_leaves_same_peaks(a: [Subtree], b: [Subtree], leaves: [Hash]) {
+  require is_descending(a), is_descending(b), leaf_count(a) == leaf_count(b) <= max_count
+  require match_leaves(a, leaves, 0), match_leaves(b, leaves, 0)
+  decreases a.size
+  claim a == b
+
+  if a.last() is some(last) {
+    prove leaf_count(a) == leaf_count(a[..a.size - 1]) + (1 << last.height)
+  }
+
+  if b.last() is some(last) {
+    prove leaf_count(b) == leaf_count(b[..b.size - 1]) + (1 << last.height)
+  }
+
+  if a.size > 0 and b.size > 0 {
+    last_peak_is_lowest_bit(a)
+    last_peak_is_lowest_bit(b)
+    lowest_bit_is_unique(leaf_count(a), a[a.size - 1].height, b[b.size - 1].height)
+    same_leaves_same_peaks(a[..a.size - 1], b[..b.size - 1], leaves)
+  }
+}
