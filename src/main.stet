@@ -2,13 +2,22 @@ import cli
 import io
 import system
 import range/peaks { Root }
+import storage/folder { Damaged }
+import storage/store { Store }
 import verifier/messages { Rejection }
 
 // Keeps an audit log's Merkle mountain range, and mails each new root to witnesses.
 type Command =
-  | verify(mail: cli.File?, Verify)  // check a mail, and print the root to keep
+  | init(Folder)                        // start a log
+  | append(entries: cli.File?, Folder)  // append each line as an entry
+  | root(Folder)                        // print the latest root
+  | verify(mail: cli.File?, Verify)     // check a mail, and print the root to keep
   // check an entry's inclusion proof
   | verify_entry(proof_file: cli.File, entry_file: cli.File?, VerifyEntry)
+
+data Folder {
+  dir: cli.File,  // the log's folder
+}
 
 data Verify {
   previous: Root?,  // the latest root that you hold
@@ -20,6 +29,7 @@ data VerifyEntry {
 }
 
 Command is cli.Cli
+Folder is cli.Cli { dir as "-d --dir DIR" }
 Verify is cli.Cli { previous as "--previous COUNT:HASH" }
 VerifyEntry is cli.Cli { root as "--root COUNT:HASH" }
 
@@ -31,6 +41,8 @@ fn main() -> u8 {
   run(command) catch failure {
     match failure {
       Rejection(reason) => report(exit_rejected, "rejected: {reason}")
+      Damaged(e) => report(exit_rejected, "{e}")
+      store.Full(_) => report(exit_rejected, "the log has no room for another entry")
       io.Error(e) => report(exit_trouble, "{e}")
     }
   }
@@ -38,6 +50,9 @@ fn main() -> u8 {
 
 fn run(command: Command) -> u8 {
   match command {
+    :init(options) => folder.create(options.dir.path(), store.new_files())
+    :append(entries, options) => append(options.dir.path(), entries?.path())
+    :root(options) => Console.print("{Store.open(options.dir.path()).root}")
     :verify(mail, options) => {
       text = read_input(mail?.path()).utf8_lossy()
       Console.print("{messages.check_announcement(text, options.previous)}")
@@ -51,6 +66,14 @@ fn run(command: Command) -> u8 {
   }
 
   0
+}
+
+fn append(dir: Path, entries: Path?) {
+  var input = io.reader_or_stdin(entries)
+  turn = folder.take_turn(dir)
+  var log = Store.open(dir)
+  log.append(turn, edit input)
+  Console.print("{log.root}")
 }
 
 fn read_input(file: Path?) -> List<u8> { io.reader_or_stdin(file).read_all() }

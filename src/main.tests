@@ -1,9 +1,35 @@
 // These tests run the real main on a simulated machine.
-import server/scenarios { CommandResult, run_command, write_file }
+import server/scenarios {
+  CommandResult, check_all_or_nothing, check_concurrent, read_file_bytes, remove_file, run_command,
+  write_file,
+}
 import verifier/messages { Announcement, Inclusion }
 import verifier/samples { consistency_of, inclusion_of, numbered_entries, root_of }
 
 fn with_tool(scene: fn()) { scenarios.run(main, autostart: false, scene) }
+
+const init = "init -d log"
+
+// Runs the scene on a machine that has an empty log.
+fn with_log(scene: fn()) {
+  with_tool(() => {
+    expect run_command(init) == CommandResult {}
+    scene()
+  })
+}
+
+// The lines of the entries that take a log from one count to another.
+fn lines(from: Int, to: Int) -> Text {
+  numbered_entries(to)[from..].map(entry => "{entry}\n").join("")
+}
+
+fn grow(from: Int, to: Int) {
+  expect run_command("append -d log", input: lines(from, to)) == printed(root_at(to))
+}
+
+fn stored_nodes() -> List<u8> {
+  read_file_bytes("log/range.mmr") else panic("the log has its nodes")
+}
 
 fn root_at(count: Int) -> Root { root_of(numbered_entries(count)) }
 
@@ -43,5 +69,74 @@ test "verify-entry takes the entry with or without its newline" with scenarios {
       == CommandResult { stdout: "entry 5 of {root_at(7)}\n" }
     expect run_command(command, input: "entry 6\n")
       == failed(1, "rejected: the proof doesn't show that this is entry 5")
+  })
+}
+
+test "however entries are batched, the root is the same, and earlier nodes stay" (batches: [u8; 4])
+    with scenarios {
+  with_log(() => {
+    var count = 0
+    for batch in batches {
+      earlier = stored_nodes()
+      grow(count, count + batch % 20)
+      count += batch % 20
+      expect stored_nodes().starts_with(earlier)
+      expect run_command("root -d log") == printed(root_at(count))
+    }
+  })
+}
+
+test "an entry is exactly its line, even a blank or an unfinished one" with scenarios {
+  with_log(() => {
+    write_file("in", "\u{feff}a\r\n\n b")
+    expect run_command("append -d log in") == printed(root_of(["\u{feff}a\r", "", " b"]))
+  })
+}
+
+test "init doesn't wipe a log, even one that has lost a file" with scenarios {
+  with_log(() => {
+    grow(0, 3)
+    remove_file(each("log/head.json", "log/range.mmr"))
+    expect run_command(init).stderr.contains("already exists")
+    expect run_command("append -d log", input: "x\n").stderr.contains("no such file")
+  })
+}
+
+test "a damaged peak or a short file stops an append" with scenarios {
+  with_log(() => {
+    grow(0, 3)
+    var nodes = stored_nodes()
+    nodes[2 * 32] ^= 1
+    write_file("log/range.mmr", nodes)
+    expect run_command("append -d log", input: "x\n")
+      == failed(1, "range.mmr is damaged: its peaks don't match the root in head.json")
+
+    write_file("log/range.mmr", nodes[..100])
+    expect run_command("append -d log", input: "x\n")
+      == failed(1, "range.mmr is damaged: it has been cut short")
+  })
+}
+
+test "whatever fails, init makes a whole log or none" with scenarios {
+  with_tool(() => check_all_or_nothing(init, reads: ["root -d log"]))
+}
+
+test "whatever fails, an append stores all of its entries or none" with scenarios {
+  with_log(() => {
+    grow(0, 3)
+    check_all_or_nothing("append -d log", input: lines(3, 8), reads: ["root -d log"])
+  })
+}
+
+test "two commands at once act as if one ran after the other" with scenarios {
+  with_log(() => {
+    grow(0, 3)
+    write_file("a", lines(3, 6))
+    write_file("b", "other\n")
+    check_concurrent(
+      each("append -d log a", "root -d log"),
+      each("append -d log b", "root -d log"),
+      reads: ["root -d log"],
+    )
   })
 }
