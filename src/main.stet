@@ -1,22 +1,32 @@
 import cli
 import io
 import system
-import range/peaks { Root }
+import range/peaks { Count, Root }
 import storage/folder { Damaged }
+import storage/prover { TooFew }
 import storage/store { Store }
-import verifier/messages { Rejection }
+import verifier/messages { Announcement, Rejection }
 
 // Keeps an audit log's Merkle mountain range, and mails each new root to witnesses.
 type Command =
-  | init(Folder)                        // start a log
-  | append(entries: cli.File?, Folder)  // append each line as an entry
-  | root(Folder)                        // print the latest root
-  | verify(mail: cli.File?, Verify)     // check a mail, and print the root to keep
+  | init(Folder)                                  // start a log
+  | append(entries: cli.File?, Folder)            // append each line as an entry
+  | root(Folder)                                  // print the latest root
+  | prove_entry(number: EntryNumber, ProveEntry)  // print an entry's inclusion proof
+  | prove_since(count: Count, Folder)             // print a consistency proof from an earlier root
+  | verify(mail: cli.File?, Verify)               // check a mail, and print the root to keep
   // check an entry's inclusion proof
   | verify_entry(proof_file: cli.File, entry_file: cli.File?, VerifyEntry)
 
 data Folder {
   dir: cli.File,  // the log's folder
+}
+
+type EntryNumber = Count where it >= 1, "must be at least 1"
+
+data ProveEntry {
+  dir: cli.File,  // the log's folder
+  at: Count?,     // use the root for this many entries, and not the latest
 }
 
 data Verify {
@@ -30,6 +40,7 @@ data VerifyEntry {
 
 Command is cli.Cli
 Folder is cli.Cli { dir as "-d --dir DIR" }
+ProveEntry is cli.Cli { dir as "-d --dir DIR", at as "--at COUNT" }
 Verify is cli.Cli { previous as "--previous COUNT:HASH" }
 VerifyEntry is cli.Cli { root as "--root COUNT:HASH" }
 
@@ -43,6 +54,7 @@ fn main() -> u8 {
       Rejection(reason) => report(exit_rejected, "rejected: {reason}")
       Damaged(e) => report(exit_rejected, "{e}")
       store.Full(_) => report(exit_rejected, "the log has no room for another entry")
+      TooFew(e) => report(exit_trouble, "there's no entry {e.wanted} under the root for {e.count}")
       io.Error(e) => report(exit_trouble, "{e}")
     }
   }
@@ -53,6 +65,16 @@ fn run(command: Command) -> u8 {
     :init(options) => folder.create(options.dir.path(), store.new_files())
     :append(entries, options) => append(options.dir.path(), entries?.path())
     :root(options) => Console.print("{Store.open(options.dir.path()).root}")
+    :prove_entry(number, options) => {
+      log = Store.open(options.dir.path())
+      io.write_stdout(prover.prove_inclusion(log, number, options.at else log.root.count).to_text())
+    }
+    :prove_since(count, options) => {
+      log = Store.open(options.dir.path())
+      io.write_stdout(
+        Announcement { root: log.root, proofs: [prover.prove_since(log, count)] }.to_text()
+      )
+    }
     :verify(mail, options) => {
       text = read_input(mail?.path()).utf8_lossy()
       Console.print("{messages.check_announcement(text, options.previous)}")
