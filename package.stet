@@ -9,3 +9,4 @@ limits src/main.stet
 folder src/range restricted
 folder src/verifier restricted
 folder src/storage trusted
+folder src/mailing trusted

@@ -1,0 +1,61 @@
+// What has been mailed to whom.
+pub module
+
+import io
+import json { Json }
+import range/peaks { Range, Root }
+import storage/folder { Damaged, Turn }
+
+const ledger_file = "mailed.json"
+
+// For each address, the roots that may be the latest one it was mailed. That's one root, unless the
+// fate of some mail is unknown. An address stays here after it's taken off the list of witnesses.
+pub type Ledger { pub readonly latest: Map<Text, List<Root>> }
+pub Ledger is Json { is_saved = true }
+
+// The name and contents of an empty ledger's file.
+pub fn new_file() -> (Text, Text) { (ledger_file, folder.encode(Ledger { latest: Map() })) }
+
+pub fn Ledger.load(turn: Turn) -> Ledger fails io.Error | Damaged {
+  folder.load<Ledger>(turn.dir, ledger_file)
+}
+
+pub fn Ledger.save(self, turn: Turn) fails io.Error { turn.save(ledger_file, self) }
+
+// Someone who was never mailed starts from the empty range's root.
+pub fn Ledger.may_hold(self, witness: Str) -> List<Root> {
+  @latest.get(witness) else [Range.new().root()]
+}
+
+pub fn Ledger.is_due(self, witness: Str, root: Root) -> Bool { @may_hold(witness) != [root] }
+
+// The last root that may have been mailed to anyone.
+pub fn Ledger.last_mailed(self) -> Root {
+  claim @is_within(result.count)
+
+  var last = Range.new().root()
+  for _, roots in @latest {
+    for root in roots {
+      if root.count > last.count { last = root }
+    }
+  }
+
+  last
+}
+
+// Whether no root on record is for more entries than this.
+pub spec fn Ledger.is_within(self, count: Int) -> Bool {
+  every _, roots in @latest {
+    every root in roots { root.count <= count }
+  }
+}
+
+// Records that the witness may or may not have been mailed this root.
+pub fn Ledger.record_attempt(edit self, witness: Str, root: Root) {
+  var roots = @may_hold(witness)
+  roots.push_unique(root)
+  @latest[witness] = roots
+}
+
+// Records that the relay took the mail of this root for the witness.
+pub fn Ledger.record_accepted(edit self, witness: Str, root: Root) { @latest[witness] = [root] }
