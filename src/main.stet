@@ -1,6 +1,8 @@
 import cli
 import io
 import system
+import mailing/config { Address, Config, Witnesses }
+import mailing/ledger { Ledger }
 import range/peaks { Count, Root }
 import storage/folder { Damaged }
 import storage/prover { TooFew }
@@ -9,7 +11,7 @@ import verifier/messages { Announcement, Rejection }
 
 // Keeps an audit log's Merkle mountain range, and mails each new root to witnesses.
 type Command =
-  | init(Folder)                                  // start a log
+  | init(Init)                                    // start a log
   | append(entries: cli.File?, Folder)            // append each line as an entry
   | root(Folder)                                  // print the latest root
   | prove_entry(number: EntryNumber, ProveEntry)  // print an entry's inclusion proof
@@ -20,6 +22,13 @@ type Command =
 
 data Folder {
   dir: cli.File,  // the log's folder
+}
+
+data Init {
+  dir: cli.File,             // the log's folder
+  sender: Address,           // who the mail is from
+  witnesses: Witnesses,      // who it goes to
+  name: Text = "Audit log",  // what its subject calls the log
 }
 
 type EntryNumber = Count where it >= 1, "must be at least 1"
@@ -40,6 +49,11 @@ data VerifyEntry {
 
 Command is cli.Cli
 Folder is cli.Cli { dir as "-d --dir DIR" }
+
+Init is cli.Cli {
+  dir as "-d --dir DIR", sender as "--from ADDRESS", witnesses as "--witness ADDRESS"
+}
+
 ProveEntry is cli.Cli { dir as "-d --dir DIR", at as "--at COUNT" }
 Verify is cli.Cli { previous as "--previous COUNT:HASH" }
 VerifyEntry is cli.Cli { root as "--root COUNT:HASH" }
@@ -62,7 +76,10 @@ fn main() -> u8 {
 
 fn run(command: Command) -> u8 {
   match command {
-    :init(options) => folder.create(options.dir.path(), store.new_files())
+    :init(options) => {
+      setup = Config { name: options.name, sender: options.sender, witnesses: options.witnesses }
+      folder.create(options.dir.path(), [setup.new_file(), ledger.new_file()] + store.new_files())
+    }
     :append(entries, options) => append(options.dir.path(), entries?.path())
     :root(options) => Console.print("{Store.open(options.dir.path()).root}")
     :prove_entry(number, options) => {
@@ -94,6 +111,9 @@ fn append(dir: Path, entries: Path?) {
   var input = io.reader_or_stdin(entries)
   turn = folder.take_turn(dir)
   var log = Store.open(dir)
+
+  // If the range was restored from an older copy, appending would fork its history.
+  _ = prover.prove_consistency(log, Ledger.load(turn).last_mailed())
   log.append(turn, edit input)
   Console.print("{log.root}")
 }

@@ -8,7 +8,8 @@ import verifier/samples { consistency_of, inclusion_of, numbered_entries, root_o
 
 fn with_tool(scene: fn()) { scenarios.run(main, autostart: false, scene) }
 
-const init = "init -d log"
+const init =
+  "init -d log --from log@example.com --witness ann@example.com --witness bob@example.com"
 
 // Runs the scene on a machine that has an empty log.
 fn with_log(scene: fn()) {
@@ -190,5 +191,24 @@ test "a damaged node below a peak gives no proof" with scenarios {
     expect run_command("prove-entry -d log 2")
       == failed(1, "range.mmr is damaged: the proof of entry 2 doesn't verify")
     expect run_command("prove-since -d log 1").exit_code == 1
+  })
+}
+
+test "init needs a sender and a witness, with real addresses" with scenarios {
+  with_tool(() => {
+    options =
+      each("--from a@example.com", "--witness b@example.com", "--from a@example.com --witness b")
+    expect run_command("init -d log {options}").exit_code == 2
+    expect read_file_bytes("log/witnesses.json") is none
+  })
+}
+
+test "a lost record of mail isn't taken to mean that none was sent" with scenarios {
+  with_log(() => {
+    grow(0, 3)
+    remove_file("log/mailed.json")
+    expect run_command("append -d log", input: "x\n")
+      == failed(2, `"log/mailed.json": no such file or folder`)
+    expect run_command(init).stderr.contains("already exists")
   })
 }

@@ -1,0 +1,23 @@
+// Who a log's mail is from and to. The operator may edit this file between runs.
+pub module
+
+import io
+import json { Json }
+import smtp
+import storage/folder { Damaged }
+
+const config_file = "witnesses.json"
+
+pub type Address = Text where smtp.Address.parse(it) is not none, "must be an email address"
+pub type Witnesses = List<Address> where it.size > 0, "must name at least one witness"
+
+// `name` tells witnesses which log a mail is about.
+pub data Config { name: Text, sender: Address, witnesses: Witnesses }
+pub Config is Json { is_saved = true }
+
+// The name and contents of its file.
+pub fn Config.new_file(self) -> (Text, Text) { (config_file, folder.encode(self)) }
+
+pub fn Config.load(dir: Path) -> Config fails io.Error | Damaged {
+  folder.load<Config>(dir, config_file)
+}
