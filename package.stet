@@ -4,6 +4,7 @@ stet 55 sha384:26ddffcae810c9e652173bd82c143449b901fbec22662ef3d37be99e9c436ea6b
 limits src/main.stet
   may read args
   may edit $--dir
+  may connect to $SMTP, $SMTP_PLAIN
 
 // The layers, from the bottom up. A restricted one can't reach files or the network.
 folder src/range restricted

@@ -1,10 +1,15 @@
 import cli
+import error
 import io
+import settings
 import system
+import mailing/announce
 import mailing/config { Address, Config, Witnesses }
 import mailing/ledger { Ledger }
+import mailing/relay
 import range/peaks { Count, Root }
-import storage/folder { Damaged }
+import server/mail
+import storage/folder { Damaged, Turn }
 import storage/prover { TooFew }
 import storage/store { Store }
 import verifier/messages { Announcement, Rejection }
@@ -12,11 +17,12 @@ import verifier/messages { Announcement, Rejection }
 // Keeps an audit log's Merkle mountain range, and mails each new root to witnesses.
 type Command =
   | init(Init)                                    // start a log
-  | append(entries: cli.File?, Folder)            // append each line as an entry
+  | append(entries: cli.File?, Folder)            // append each line as an entry, and mail the root
+  | mail(Folder)                                  // mail the latest root to those who lack it
   | root(Folder)                                  // print the latest root
   | prove_entry(number: EntryNumber, ProveEntry)  // print an entry's inclusion proof
   | prove_since(count: Count, Folder)             // print a consistency proof from an earlier root
-  | verify(mail: cli.File?, Verify)               // check a mail, and print the root to keep
+  | verify(message: cli.File?, Verify)            // check a mail, and print the root to keep
   // check an entry's inclusion proof
   | verify_entry(proof_file: cli.File, entry_file: cli.File?, VerifyEntry)
 
@@ -60,6 +66,7 @@ VerifyEntry is cli.Cli { root as "--root COUNT:HASH" }
 
 const exit_rejected: u8 = 1
 const exit_trouble: u8 = 2
+const exit_not_mailed: u8 = 3
 
 fn main() -> u8 {
   command = cli.read<Command>("root-witness") catch e { return cli.report(e) }
@@ -69,6 +76,8 @@ fn main() -> u8 {
       Damaged(e) => report(exit_rejected, "{e}")
       store.Full(_) => report(exit_rejected, "the log has no room for another entry")
       TooFew(e) => report(exit_trouble, "there's no entry {e.wanted} under the root for {e.count}")
+      settings.Invalid(e) => report(exit_trouble, "{e}")
+      error.Error(e) => report(exit_trouble, "{e}")
       io.Error(e) => report(exit_trouble, "{e}")
     }
   }
@@ -80,7 +89,8 @@ fn run(command: Command) -> u8 {
       setup = Config { name: options.name, sender: options.sender, witnesses: options.witnesses }
       folder.create(options.dir.path(), [setup.new_file(), ledger.new_file()] + store.new_files())
     }
-    :append(entries, options) => append(options.dir.path(), entries?.path())
+    :append(entries, options) => return append(options.dir.path(), entries?.path())
+    :mail(options) => return mail_again(options.dir.path())
     :root(options) => Console.print("{Store.open(options.dir.path()).root}")
     :prove_entry(number, options) => {
       log = Store.open(options.dir.path())
@@ -92,8 +102,8 @@ fn run(command: Command) -> u8 {
         Announcement { root: log.root, proofs: [prover.prove_since(log, count)] }.to_text()
       )
     }
-    :verify(mail, options) => {
-      text = read_input(mail?.path()).utf8_lossy()
+    :verify(message, options) => {
+      text = read_input(message?.path()).utf8_lossy()
       Console.print("{messages.check_announcement(text, options.previous)}")
     }
     :verify_entry(proof_file, entry_file, options) => {
@@ -107,15 +117,37 @@ fn run(command: Command) -> u8 {
   0
 }
 
-fn append(dir: Path, entries: Path?) {
+fn append(dir: Path, entries: Path?) -> u8 {
+  through = relay.from_environment()
   var input = io.reader_or_stdin(entries)
   turn = folder.take_turn(dir)
+  setup = Config.load(dir)
   var log = Store.open(dir)
 
   // If the range was restored from an older copy, appending would fork its history.
   _ = prover.prove_consistency(log, Ledger.load(turn).last_mailed())
   log.append(turn, edit input)
   Console.print("{log.root}")
+
+  // From here on, no failure may look like one that calls for appending the entries again.
+  mail_root(turn, log, setup, through) catch e {
+    report(exit_not_mailed, "the entries are stored, but mailing failed: {e}")
+  }
+}
+
+fn mail_again(dir: Path) -> u8 {
+  through = relay.from_environment()
+  turn = folder.take_turn(dir)
+  mail_root(turn, Store.open(dir), Config.load(dir), through)
+}
+
+fn mail_root(turn: Turn, log: Store, setup: Config, through: mail.Relay) -> u8 {
+  var exit_code: u8 = 0
+  for missed in announce.mail_root(turn, log, setup, through) {
+    exit_code = report(exit_not_mailed, "{missed.witness} is still due the root: {missed.reason}")
+  }
+
+  exit_code
 }
 
 fn read_input(file: Path?) -> List<u8> { io.reader_or_stdin(file).read_all() }

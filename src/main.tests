@@ -1,12 +1,14 @@
 // These tests run the real main on a simulated machine.
 import server/scenarios {
-  CommandResult, check_all_or_nothing, check_concurrent, read_file_bytes, remove_file, run_command,
-  write_file,
+  Checkpoint, checkpoint, mail_relay_address, set_peer, CommandResult, check_all_or_nothing,
+  check_concurrent, read_file_bytes, remove_file, run_command, write_file,
 }
 import verifier/messages { Inclusion }
 import verifier/samples { consistency_of, inclusion_of, numbered_entries, root_of }
 
-fn with_tool(scene: fn()) { scenarios.run(main, autostart: false, scene) }
+fn with_tool(scene: fn()) {
+  scenarios.run(main, autostart: false, settings: ["SMTP={mail_relay_address("smtp")}"], scene)
+}
 
 const init =
   "init -d log --from log@example.com --witness ann@example.com --witness bob@example.com"
@@ -210,5 +212,63 @@ test "a lost record of mail isn't taken to mean that none was sent" with scenari
     expect run_command("append -d log", input: "x\n")
       == failed(2, `"log/mailed.json": no such file or folder`)
     expect run_command(init).stderr.contains("already exists")
+  })
+}
+
+// The bodies of the mails that a witness has been sent.
+fn inbox(since: Checkpoint, witness: Str) -> List<Text> {
+  since.outgoing_calls("MAIL {witness}@example.com").map(call => call.body)
+}
+
+// Does as a witness would: checks each mail against the last root, and returns the counts it kept.
+fn counts_kept(since: Checkpoint, witness: Str) -> List<Int> {
+  var held = root_at(0), counts = List<Int>()
+  for body in inbox(since, witness) {
+    held = messages.check_announcement(body, held)
+    counts.push(held.count)
+  }
+
+  counts
+}
+
+test "each witness is mailed each new root once, with a proof from the last" with scenarios {
+  with_log(() => {
+    since = checkpoint()
+    for (from, to) in [(0, 0), (0, 1), (1, 6), (6, 6), (6, 16)] { grow(from, to) }
+    expect run_command("mail -d log") == CommandResult {}
+    for witness in ["ann", "bob"] { expect counts_kept(since, witness) == [1, 6, 16] }
+    expect run_command("verify --previous {root_at(6)}", input: inbox(since, "bob")[2])
+      == printed(root_at(16))
+    expect since.outgoing_calls("MAIL")[0].header("subject") == "Audit log: root for 1 entry"
+  })
+}
+
+test "while the relay is down, entries are stored, and their root is mailed later" with scenarios {
+  with_log(() => {
+    since = checkpoint()
+    grow(0, 2)
+    set_peer("smtp", :down)
+    outcome = run_command("append -d log", input: lines(2, 5))
+    expect outcome.exit_code == 3 and outcome.stdout == "{root_at(5)}\n"
+    expect outcome.stderr.count("is still due the root: can't reach the relay") == 2
+    expect run_command("mail -d log").exit_code == 3
+
+    set_peer("smtp", :ok)
+    expect run_command("mail -d log") == CommandResult {}
+    for witness in ["ann", "bob"] { expect counts_kept(since, witness) == [2, 5] }
+  })
+}
+
+test "nothing is stored unless there's one real relay" with scenarios {
+  with_log(() => {
+    setting = each(
+      "SMTP=",
+      "SMTP=log",
+      "SMTP_PLAIN=localhost:25",
+      "SMTP= SMTP_PLAIN=example.com:25",
+      "SMTP_LOGIN=ann",
+    )
+    expect run_command("{setting} append -d log", input: "x\n").exit_code == 2
+    expect run_command("root -d log") == printed(root_at(0))
   })
 }
