@@ -1,8 +1,10 @@
 // These tests run the real main on a simulated machine.
 import server/scenarios {
-  Checkpoint, checkpoint, mail_relay_address, set_peer, CommandResult, check_all_or_nothing,
-  check_concurrent, read_file_bytes, remove_file, run_command, write_file,
+  Behavior, PeerResponse, set_peer_behavior, Checkpoint, checkpoint, mail_relay_address, set_peer,
+  read_file, CommandResult, check_all_or_nothing, check_concurrent, read_file_bytes, remove_file,
+  run_command, write_file,
 }
+import tasks
 import verifier/messages { Inclusion }
 import verifier/samples { consistency_of, inclusion_of, numbered_entries, root_of }
 
@@ -270,5 +272,148 @@ test "nothing is stored unless there's one real relay" with scenarios {
     )
     expect run_command("{setting} append -d log", input: "x\n").exit_code == 2
     expect run_command("root -d log") == printed(root_at(0))
+  })
+}
+
+// Fails unless both witnesses can follow all of their mail to this count, and no mail to anyone was
+// for fewer entries than the one before it.
+fn expect_witnessed(since: Checkpoint, count: Int) {
+  for witness in ["ann", "bob"] { expect counts_kept(since, witness).last() == count }
+  all_mail = since.outgoing_calls("MAIL").map(call => Announcement.parse(call.body))
+  expect all_mail.map(announcement => announcement.root.count).is_sorted()
+}
+
+fn stored_count() -> Int {
+  root = Root.read(run_command("root -d log").stdout.trim()) else panic("root prints a root")
+  expect root == root_at(root.count)
+  root.count
+}
+
+test "whatever fails, nothing that was reported is lost, and witnesses can follow" with scenarios {
+  set_time_limit(120s)
+  with_log(() => {
+    since = checkpoint()
+    grow(0, 3)
+    outcome = simulate(() => run_command("append -d log", input: lines(3, 6)))
+    count = stored_count()
+    expect count == 6
+      or (count == 3 and outcome.stdout.is_empty() and outcome.exit_code is not 0 | 3)
+    if outcome.exit_code == 0 { expect_witnessed(since, 6) }
+
+    grow(count, 9)
+    expect_witnessed(since, 9)
+    for number in 1..=9 {
+      expect run_command("prove-entry -d log {number}").exit_code == 0
+    }
+  })
+}
+
+table RelayState | response: PeerResponse {
+  working        | :ok
+  down           | :down
+  hanging        | :stall
+  disconnecting  | :drop
+  deferring      | :status(451)
+  refusing       | :status(550)
+}
+
+test "witnesses can follow through any run of relay failures" (states: [RelayState; 4])
+    with scenarios {
+  with_log(() => {
+    since = checkpoint()
+    for count, state in states {
+      set_peer("smtp", state.response)
+      outcome = run_command("append -d log", input: lines(count, count + 1))
+      expect outcome.stdout == "{root_at(count + 1)}\n"
+      expect outcome.exit_code == if state is :working { 0 } else { 3 }
+    }
+
+    set_peer("smtp", :ok)
+    grow(4, 5)
+    expect_witnessed(since, 5)
+  })
+}
+
+test "a witness who is refused doesn't hold up the others, and catches up later" with scenarios {
+  with_log(() => {
+    since = checkpoint()
+    grow(0, 2)
+    set_peer_behavior("smtp", Behavior { response: :status(550), path: "ann@example.com" })
+    outcome = run_command("append -d log", input: lines(2, 4))
+    expect outcome.exit_code == 3
+    expect outcome.stderr.starts_with(
+      "root-witness: ann@example.com is still due the root: the relay answered 550"
+    )
+
+    set_peer_behavior("smtp", Behavior { response: :ok, path: "ann@example.com" })
+    grow(4, 7)
+    expect counts_kept(since, "ann") == [2, 7]
+    expect counts_kept(since, "bob") == [2, 4, 7]
+  })
+}
+
+test "runs at the same time mail their roots in order" with scenarios {
+  with_log(() => {
+    since = checkpoint()
+    commands = ["append -d log", "mail -d log", "append -d log", "append -d log"]
+    outcomes =
+      simulate(only: [], () => tasks.map_index(4, at => run_command(commands[at], input: "same\n")))
+    expect outcomes.all(outcome => outcome.exit_code == 0)
+    for witness in ["ann", "bob"] { expect counts_kept(since, witness) == [1, 2, 3] }
+  })
+}
+
+fn set_witnesses(names: [Str]) {
+  witnesses = names.map(name => Address.of("{name}@example.com") else panic("it is an address"))
+  write_file("log/witnesses.json", folder.encode(Config {
+    name: "Log",
+    sender: "log@example.com",
+    witnesses,
+  }))
+}
+
+test "witnesses can join, leave, come back and be listed twice" with scenarios {
+  with_log(() => {
+    since = checkpoint()
+    grow(0, 2)
+    set_witnesses(["ann", "cy", "ann"])
+    grow(2, 5)
+    set_witnesses(["bob", "cy"])
+    grow(5, 7)
+    expect counts_kept(since, "ann") == [2, 5]
+    expect counts_kept(since, "bob") == [2, 7]
+    expect counts_kept(since, "cy") == [5, 7]
+  })
+}
+
+test "a range that was rolled back is neither mailed nor appended to" with scenarios {
+  with_log(() => {
+    grow(0, 3)
+    old_head = read_file("log/head.json") else panic("the log has a head")
+    grow(3, 5)
+    nodes = stored_nodes()
+    write_file("log/head.json", old_head)
+    set_witnesses(["new"])
+
+    since = checkpoint()
+    expect run_command(each("mail -d log", "append -d log"), input: lines(3, 9))
+      == failed(1, "range.mmr is damaged: it has 3 entries, but it has had 5")
+    expect since.outgoing_calls("MAIL").is_empty() and stored_nodes() == nodes
+  })
+}
+
+test "a range that was replaced by a longer one isn't mailed" with scenarios {
+  with_log(() => {
+    grow(0, 3)
+    expect run_command(init.replace("-d log", "-d forged")).exit_code == 0
+    expect run_command("append -d forged", input: "forged\n" + lines(1, 6)).exit_code == 0
+    for name in ["head.json", "range.mmr"] {
+      write_file("log/{name}", read_file_bytes("forged/{name}") else panic("the log has its files"))
+    }
+
+    since = checkpoint()
+    expect run_command(each("mail -d log", "append -d log"), input: "x\n")
+      == failed(1, "range.mmr is damaged: it doesn't extend the root {root_at(3)}")
+    expect since.outgoing_calls("MAIL").is_empty()
   })
 }

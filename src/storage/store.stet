@@ -31,6 +31,11 @@ pub fn new_files() -> List<(Text, Text)> {
 // Fails unless the stored peaks bag to the stored root.
 pub fn Store.open(dir: Path) -> Store fails io.Error | Damaged {
   root = folder.load<Head>(dir, head_file).root
+
+  // A run may have died just after replacing the head. Nobody may see a root that a power cut could
+  // still undo, since other entries could then take the place of its own.
+  io.sync(dir)
+
   store = Store { nodes: io.open("{dir}/{nodes_file}"), root }
   if store.range_at(root.count).root() != root {
     fail damaged("its peaks don't match the root in {head_file}")
