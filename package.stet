@@ -5,6 +5,8 @@ limits src/main.stet
   may read args
   may edit $--dir
   may connect to $SMTP, $SMTP_PLAIN
+  only src/mailing/ may use network
+  only src/storage/ may use files except files.read
 
 // The layers, from the bottom up. A restricted one can't reach files or the network.
 folder src/range restricted

@@ -68,6 +68,9 @@ const exit_rejected: u8 = 1
 const exit_trouble: u8 = 2
 const exit_not_mailed: u8 = 3
 
+// No mail goes around the checks in `mail_root`.
+claim never uses network except [announce.mail_root]
+
 fn main() -> u8 {
   command = cli.read<Command>("root-witness") catch e { return cli.report(e) }
   run(command) catch failure {

@@ -3,6 +3,7 @@ pub module
 
 import io
 import smtp
+import range/peaks { Root }
 import server/mail
 import storage/folder { Damaged, Turn }
 import storage/store { Store }
@@ -13,6 +14,8 @@ import ./letter { shows_extension }
 
 // A witness who is still due the root.
 pub data Missed { witness: Text, reason: Text }
+
+type Outgoing { witness: Text, message: smtp.Mail }
 
 // Each witness gets a mail of their own, so one who fails doesn't hold up the others. The store has
 // to have been opened during this turn.
@@ -26,24 +29,25 @@ pub fn mail_root(turn: Turn, log: Store, setup: Config, relay: mail.Relay) -> Li
       and earlier.is_within(log.root.count)
   }
 
+  claim before mail.Session.send(_, _) { Ledger.save returned _ }
+  claim never uses network except [mail.Session.send, mail.Session.close]
+
   earlier = Ledger.load(turn)
   due = Set.of(setup.witnesses).keys().filter(witness => earlier.is_due(witness, log.root))
   if due.is_empty() { return [] }
 
   // Every letter is verified before any is recorded or sent.
-  var messages = List<smtp.Mail>()
+  subject = "{setup.name}: root for {log.root.count.with_noun("entry", "entries")}"
+  var outbox = List<Outgoing>()
   for witness in due {
-    invariant every message in messages {
-      shows_extension(message.text, earlier.last_mailed(), log.root)
+    invariant every outgoing in outbox {
+      shows_extension(outgoing.message.text, earlier.last_mailed(), log.root)
         and earlier.is_within(log.root.count)
     }
 
-    messages.push(smtp.Mail {
-      sender: mailbox(setup.sender),
-      to: [mailbox(witness)],
-      subject: "{setup.name}: root for {log.root.count.with_noun("entry", "entries")}",
-      text: letter.write(log, earlier, witness),
-    })
+    text = letter.write(log, earlier, witness)
+    message = smtp.Mail { sender: mailbox(setup.sender), to: [mailbox(witness)], subject, text }
+    outbox.push(Outgoing { witness, message })
   }
 
   // If this run dies, the next one has to know that any of these may have been sent.
@@ -52,30 +56,44 @@ pub fn mail_root(turn: Turn, log: Store, setup: Config, relay: mail.Relay) -> Li
   attempted.save(turn)
 
   var settled = copy earlier
-  var missed = List<Missed>()
-  var session = mail.new_session(relay, mail.Options {})
-  var relay_fault: Text? = none
-  for at, witness in due {
-    if relay_fault is some(reason) {
-      missed.push(Missed { witness, reason })
-      continue
-    }
+  missed = send_all(outbox, log.root, relay, edit settled)
+  settled.save(turn)
+  missed
+}
 
-    match session.send(messages[at]) {
-      :accepted(_) => settled.record_accepted(witness, log.root)
+// Sends the mails of this root, and records in `mailed` each that was or may have been sent.
+fn send_all(
+  outbox: [Outgoing],
+  root: Root,
+  relay: mail.Relay,
+  edit mailed: Ledger,
+) -> List<Missed> {
+  var session = mail.new_session(relay, mail.Options {}), missed = List<Missed>()
+  for at, outgoing in outbox {
+    witness = outgoing.witness
+    match session.send(outgoing.message) {
+      :accepted(_) => mailed.record_accepted(witness, root)
       :outcome_unknown(_) | :partly_accepted(_) => {
-        settled.record_attempt(witness, log.root)
+        mailed.record_attempt(witness, root)
         missed.push(Missed { witness, reason: "the relay didn't say whether it took the mail" })
       }
       :rejected(receipt) | :retry(receipt) => {
-        missed.push(Missed { witness, reason: describe(receipt) })
-        if receipt.is_server_fault { relay_fault = describe(receipt) }
+        reason = describe(receipt)
+        missed.push(Missed { witness, reason })
+
+        // The rest would only wait for the same failure, or repeat a wrong password.
+        if receipt.is_server_fault {
+          for untried in outbox[at + 1..] {
+            missed.push(Missed { witness: untried.witness, reason })
+          }
+
+          break
+        }
       }
     }
   }
 
   session.close()
-  settled.save(turn)
   missed
 }
 
