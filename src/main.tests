@@ -417,3 +417,24 @@ test "a range that was replaced by a longer one isn't mailed" with scenarios {
     expect since.outgoing_calls("MAIL").is_empty()
   })
 }
+
+test "a mistake in the list of witnesses is named, and nothing is stored" with scenarios {
+  with_log(() => {
+    (wrong, named) = each(
+      (`"witneses": []`, "witneses"),
+      (`"witnesses": ["ann"]`, "email address"),
+      (`"witnesses": []`, "at least one"),
+    )
+    write_file("log/witnesses.json", `{"name": "Log", "sender": "log@example.com", ` + wrong + "}")
+    outcome = run_command("append -d log", input: "x\n")
+    expect outcome.exit_code == 1 and outcome.stderr.contains(named)
+    expect run_command("root -d log") == printed(root_at(0))
+  })
+}
+
+test "a relay without TLS has to be on this machine" with scenarios {
+  with_log(() => {
+    expect run_command("SMTP= SMTP_PLAIN=example.com:25 mail -d log")
+      == failed(2, "SMTP_PLAIN: has to be on this machine, so use SMTP for this relay")
+  })
+}

@@ -18,6 +18,9 @@ pub Config is Json { is_saved = true }
 // The name and contents of its file.
 pub fn Config.new_file(self) -> (Text, Text) { (config_file, folder.encode(self)) }
 
+// A misspelled field is reported by its name.
 pub fn Config.load(dir: Path) -> Config fails io.Error | Damaged {
-  folder.load<Config>(dir, config_file)
+  json.decode_strict<Config>(io.read("{dir}/{config_file}")) catch json.Error(e) {
+    fail Damaged { file: config_file, problem: "{e}" }
+  }
 }

@@ -2,6 +2,7 @@
 pub module
 
 import error
+import net
 import settings
 import server/mail
 
@@ -14,7 +15,11 @@ pub fn from_environment() -> mail.Relay fails settings.Invalid | error.Error {
       relay = mail.relay("SMTP")
       if settings.has("SMTP_LOGIN") { relay.with_login_from_env("SMTP_LOGIN") } else { relay }
     }
+    (none, some(peer)) if not net.is_loopback(peer.host) => {
+      fail settings.invalid("SMTP_PLAIN", "has to be on this machine, so use SMTP for this relay")
+    }
     (none, some(_)) => mail.relay_plain("SMTP_PLAIN")
-    else => fail settings.invalid("SMTP", "or else SMTP_PLAIN has to be the relay's HOST:PORT")
+    (some(_), some(_)) => fail settings.invalid("SMTP", "can't be set together with SMTP_PLAIN")
+    (none, none) => fail settings.invalid("SMTP", "set it, or SMTP_PLAIN, to the relay's HOST:PORT")
   }
 }
