@@ -66,7 +66,7 @@ VerifyEntry is cli.Cli { root as "--root COUNT:HASH" }
 
 const exit_rejected: u8 = 1
 const exit_trouble: u8 = 2
-const exit_not_mailed: u8 = 3
+const exit_unfinished: u8 = 3
 
 // No mail goes around the checks in `mail_root`.
 claim never uses network except [announce.mail_root]
@@ -130,12 +130,18 @@ fn append(dir: Path, entries: Path?) -> u8 {
   // If the range was restored from an older copy, appending would fork its history.
   _ = prover.prove_consistency(log, Ledger.load(turn).last_mailed())
   log.append(turn, edit input)
-  Console.print("{log.root}")
 
   // From here on, no failure may look like one that calls for appending the entries again.
-  mail_root(turn, log, setup, through) catch e {
-    report(exit_not_mailed, "the entries are stored, but mailing failed: {e}")
+  var exit_code: u8 = 0
+  io.write_stdout("{log.root}\n") catch e {
+    exit_code = report(exit_unfinished, "the entries are stored, but printing the root failed: {e}")
   }
+
+  mailing_code = mail_root(turn, log, setup, through) catch e {
+    report(exit_unfinished, "the entries are stored, but mailing failed: {e}")
+  }
+
+  max(exit_code, mailing_code)
 }
 
 fn mail_again(dir: Path) -> u8 {
@@ -147,7 +153,7 @@ fn mail_again(dir: Path) -> u8 {
 fn mail_root(turn: Turn, log: Store, setup: Config, through: mail.Relay) -> u8 {
   var exit_code: u8 = 0
   for missed in announce.mail_root(turn, log, setup, through) {
-    exit_code = report(exit_not_mailed, "{missed.witness} is still due the root: {missed.reason}")
+    exit_code = report(exit_unfinished, "{missed.witness} is still due the root: {missed.reason}")
   }
 
   exit_code

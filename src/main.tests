@@ -1,8 +1,8 @@
 // These tests run the real main on a simulated machine.
 import server/scenarios {
-  Behavior, PeerResponse, set_peer_behavior, Checkpoint, checkpoint, mail_relay_address, set_peer,
-  read_file, CommandResult, check_all_or_nothing, check_concurrent, read_file_bytes, remove_file,
-  run_command, write_file,
+  Behavior, PeerResponse, set_peer_behavior, start_command, Checkpoint, checkpoint,
+  mail_relay_address, set_peer, read_file, CommandResult, check_all_or_nothing, check_concurrent,
+  read_file_bytes, remove_file, run_command, write_file,
 }
 import tasks
 import verifier/messages { Inclusion }
@@ -436,5 +436,16 @@ test "a relay without TLS has to be on this machine" with scenarios {
   with_log(() => {
     expect run_command("SMTP= SMTP_PLAIN=example.com:25 mail -d log")
       == failed(2, "SMTP_PLAIN: has to be on this machine, so use SMTP for this relay")
+  })
+}
+
+test "the root is mailed even if it can't be printed" with scenarios {
+  with_log(() => {
+    since = checkpoint()
+    write_file("in", lines(0, 3))
+    process = start_command("append -d log in")
+    process.close_output()
+    expect process.wait_for_exit(1m) == 3
+    expect_witnessed(since, 3)
   })
 }
