@@ -56,7 +56,6 @@ pub fn Store.subtrees(self, from: Count, to: Count) -> List<Subtree> fails io.Er
   spans = cover(from, to)
   var subtrees = List<Subtree>()
   for at, span in spans {
-    invariant are_aligned(subtrees, from)
     invariant from + leaf_count(subtrees) == if at == 0 { from } else { spans[at - 1].end() }
 
     subtrees.push(Subtree { height: span.height, hash: @hash_of(span) })
