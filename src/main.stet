@@ -9,9 +9,9 @@ import mailing/ledger { Ledger }
 import mailing/relay
 import range/peaks { Count, Root }
 import server/mail
-import storage/folder { Damaged, Turn }
+import storage/folder { Damaged }
 import storage/prover { TooFew }
-import storage/store { Store }
+import storage/store { HeldStore, Store }
 import verifier/messages { Announcement, Rejection }
 
 // Keeps an audit log's Merkle mountain range, and mails each new root to witnesses.
@@ -123,21 +123,20 @@ fn run(command: Command) -> u8 {
 fn append(dir: Path, entries: Path?) -> u8 {
   through = relay.from_environment()
   var input = io.reader_or_stdin(entries)
-  turn = folder.take_turn(dir)
+  opened = HeldStore.open(dir)
   setup = Config.load(dir)
-  var log = Store.open(dir)
 
   // If the range was restored from an older copy, appending would fork its history.
-  _ = prover.prove_consistency(log, Ledger.load(turn).last_mailed())
-  log.append(turn, edit input)
+  _ = prover.prove_consistency(opened.store, Ledger.load(opened.turn).last_mailed())
+  log = opened.append(edit input)
 
   // From here on, no failure may look like one that calls for appending the entries again.
   var exit_code: u8 = 0
-  io.write_stdout("{log.root}\n") catch e {
+  io.write_stdout("{log.store.root}\n") catch e {
     exit_code = report(exit_unfinished, "the entries are stored, but printing the root failed: {e}")
   }
 
-  mailing_code = mail_root(turn, log, setup, through) catch e {
+  mailing_code = mail_root(log, setup, through) catch e {
     report(exit_unfinished, "the entries are stored, but mailing failed: {e}")
   }
 
@@ -146,13 +145,12 @@ fn append(dir: Path, entries: Path?) -> u8 {
 
 fn mail_again(dir: Path) -> u8 {
   through = relay.from_environment()
-  turn = folder.take_turn(dir)
-  mail_root(turn, Store.open(dir), Config.load(dir), through)
+  mail_root(HeldStore.open(dir), Config.load(dir), through)
 }
 
-fn mail_root(turn: Turn, log: Store, setup: Config, through: mail.Relay) -> u8 {
+fn mail_root(log: HeldStore, setup: Config, through: mail.Relay) -> u8 {
   var exit_code: u8 = 0
-  for missed in announce.mail_root(turn, log, setup, through) {
+  for missed in announce.mail_root(log, setup, through) {
     exit_code = report(exit_unfinished, "{missed.witness} is still due the root: {missed.reason}")
   }
 

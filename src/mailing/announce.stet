@@ -5,8 +5,8 @@ import io
 import smtp
 import range/peaks { Root }
 import server/mail
-import storage/folder { Damaged, Turn }
-import storage/store { Store }
+import storage/folder { Damaged }
+import storage/store { HeldStore }
 import verifier/messages { Rejection }
 import ./config { Address, Config }
 import ./ledger { Ledger }
@@ -17,47 +17,46 @@ pub data Missed { witness: Text, reason: Text }
 
 type Outgoing { witness: Text, message: smtp.Mail }
 
-// Each witness gets a mail of their own, so one who fails doesn't hold up the others. The store has
-// to have been opened during this turn.
-pub fn mail_root(turn: Turn, log: Store, setup: Config, relay: mail.Relay) -> List<Missed>
+// Each witness gets a mail of their own, so one who fails doesn't hold up the others.
+pub fn mail_root(log: HeldStore, setup: Config, relay: mail.Relay) -> List<Missed>
     fails io.Error | Damaged | Rejection {
   // Whatever is sent passes the verifier, with a proof from the last root that was mailed, and no
   // root that was mailed before is for more entries.
   claim before mail.Session.send(_, message) {
     last Ledger.load returned earlier
-      and shows_extension(message.text, earlier.last_mailed(), log.root)
-      and earlier.is_within(log.root.count)
+      and shows_extension(message.text, earlier.last_mailed(), log.store.root)
+      and earlier.is_within(log.store.root.count)
   }
 
   claim before mail.Session.send(_, _) { Ledger.save returned _ }
   claim never uses network except [mail.Session.send, mail.Session.close]
 
-  earlier = Ledger.load(turn)
-  due = Set.of(setup.witnesses).keys().filter(witness => earlier.is_due(witness, log.root))
+  earlier = Ledger.load(log.turn)
+  due = Set.of(setup.witnesses).keys().filter(witness => earlier.is_due(witness, log.store.root))
   if due.is_empty() { return [] }
 
   // Every letter is verified before any is recorded or sent.
-  subject = "{setup.name}: root for {log.root.count.with_noun("entry", "entries")}"
+  subject = "{setup.name}: root for {log.store.root.count.with_noun("entry", "entries")}"
   var outbox = List<Outgoing>()
   for witness in due {
     invariant every outgoing in outbox {
-      shows_extension(outgoing.message.text, earlier.last_mailed(), log.root)
-        and earlier.is_within(log.root.count)
+      shows_extension(outgoing.message.text, earlier.last_mailed(), log.store.root)
+        and earlier.is_within(log.store.root.count)
     }
 
-    text = letter.write(log, earlier, witness)
+    text = letter.write(log.store, earlier, witness)
     message = smtp.Mail { sender: mailbox(setup.sender), to: [mailbox(witness)], subject, text }
     outbox.push(Outgoing { witness, message })
   }
 
   // If this run dies, the next one has to know that any of these may have been sent.
   var attempted = copy earlier
-  for witness in due { attempted.record_attempt(witness, log.root) }
-  attempted.save(turn)
+  for witness in due { attempted.record_attempt(witness, log.store.root) }
+  attempted.save(log.turn)
 
   var settled = copy earlier
-  missed = send_all(outbox, log.root, relay, edit settled)
-  settled.save(turn)
+  missed = send_all(outbox, log.store.root, relay, edit settled)
+  settled.save(log.turn)
   missed
 }
 

@@ -1,5 +1,5 @@
 import system { FakeDisk }
-import storage/store
+import storage/store { HeldStore }
 import verifier/samples { numbered_entries, root_of }
 
 with Fs, Disk, FileInfo, FileControl = FakeDisk.new()
@@ -7,13 +7,13 @@ with Fs, Disk, FileInfo, FileControl = FakeDisk.new()
 fn root_at(count: Int) -> Root { root_of(numbered_entries(count)) }
 
 // A log of nine entries, of which nothing has been mailed.
-fn new_log() -> (Store, Ledger) {
+fn new_log() -> (HeldStore, Ledger) {
   folder.create("log", [ledger.new_file()] + store.new_files())
   io.save("entries", numbered_entries(9).join("\n"))
-  turn = folder.take_turn("log")
-  var log = Store.open("log"), input = io.reader("entries")
-  log.append(turn, edit input)
-  (log, Ledger.load(turn))
+  var input = io.reader("entries")
+  log = HeldStore.open("log").append(edit input)
+  mailed = Ledger.load(log.turn)
+  (log, mailed)
 }
 
 fn old_counts(text: Str) -> List<Int> {
@@ -25,9 +25,9 @@ test "a witness who is up to date gets one proof, and others get what they may n
   mailed.record_accepted("ann", root_at(6))
   mailed.record_accepted("bob", root_at(2))
   mailed.record_attempt("bob", root_at(3))
-  expect old_counts(write(log, mailed, "ann")) == [6]
-  expect old_counts(write(log, mailed, "bob")) == [2, 3, 6]
-  expect old_counts(write(log, mailed, "new")) == [0, 6]
+  expect old_counts(write(log.store, mailed, "ann")) == [6]
+  expect old_counts(write(log.store, mailed, "bob")) == [2, 3, 6]
+  expect old_counts(write(log.store, mailed, "new")) == [0, 6]
 }
 
 test "there's no letter if anyone was mailed more entries, or another history" {
@@ -36,5 +36,5 @@ test "there's no letter if anyone was mailed more entries, or another history" {
     "bob",
     each(root_at(10), root_of(["other"]), root_of(List.filled(9, "other"))),
   )
-  expect write(log, mailed, "ann") fails Damaged { .. }
+  expect write(log.store, mailed, "ann") fails Damaged { .. }
 }

@@ -23,6 +23,11 @@ pub data Full {}
 // The range as it was when it was opened.
 pub type Store { nodes: io.File, pub readonly root: Root }
 
+// A store that was opened during a turn, so its root stays the latest for as long as this is held.
+// Appending and mailing take one, since from a stale root they'd cut off or unsay another run's
+// work.
+pub type HeldStore { pub readonly turn: Turn, pub readonly store: Store }
+
 // The names and contents of an empty range's files. The one that `open` reads first comes last.
 pub fn new_files() -> List<(Text, Text)> {
   [(nodes_file, ""), (head_file, folder.encode(Head { root: Range.new().root() }))]
@@ -42,6 +47,14 @@ pub fn Store.open(dir: Path) -> Store fails io.Error | Damaged {
   }
 
   store
+}
+
+// Waits for the folder's turn.
+pub fn HeldStore.open(dir: Path) -> HeldStore fails io.Error | Damaged {
+  claim before Store.open(opened) { opened == dir and folder.take_turn(dir) returned _ }
+
+  turn = folder.take_turn(dir)
+  HeldStore { turn, store: Store.open(dir) }
 }
 
 pub fn damaged(problem: Str) -> Damaged { Damaged { file: nodes_file, problem } }
@@ -81,15 +94,17 @@ fn Store.hash_of(self, span: Span) -> Hash {
 fn committed_size(count: Count) -> Int { node_count(count) * hash_size }
 
 // Appends each line of the input as an entry. If it fails or is killed, all are stored or none are.
-// The store has to have been opened during this turn.
-pub fn Store.append(edit self, turn: Turn, edit input: io.Reader) fails io.Error | Damaged | Full {
+// A failure doesn't tell which, so it ends the turn.
+pub fn HeldStore.append(take self, edit input: io.Reader) -> HeldStore
+    fails io.Error | Damaged | Full {
   // No committed node is written over or cut off, and the count never goes down.
-  claim before io.File.write_at(_, at, _) { at >= committed_size(old @root.count) }
-  claim before io.File.resize(_, size) { size >= committed_size(old @root.count) }
-  claim @root.count >= old @root.count
+  claim before io.File.write_at(_, at, _) { at >= committed_size(@store.root.count) }
+  claim before io.File.resize(_, size) { size >= committed_size(@store.root.count) }
+  claim if succeeds { result.store.root.count >= @store.root.count }
 
-  var range = @range_at(@root.count), end = committed_size(@root.count), nodes = List<Hash>()
-  file = io.open_to_write("{turn.dir}/{nodes_file}", create: false)
+  count = @store.root.count
+  var range = @store.range_at(count), end = committed_size(count), nodes = List<Hash>()
+  file = io.open_to_write("{@turn.dir}/{nodes_file}", create: false)
   file.resize(end)  // A run that failed may have left nodes that it never committed.
 
   while input.read_until('\n') is some(entry) {
@@ -100,8 +115,9 @@ pub fn Store.append(edit self, turn: Turn, edit input: io.Reader) fails io.Error
 
   flush(file, edit end, edit nodes)
   file.sync()  // The head mustn't count nodes that a power cut could lose.
-  turn.save(head_file, Head { root: range.root() })
-  @root = range.root()
+  @turn.save(head_file, Head { root: range.root() })
+  @store.root = range.root()
+  self
 }
 
 fn flush(file: io.File, edit end: Int, edit nodes: List<Hash>) {
