@@ -27,11 +27,17 @@ pub fn Ledger.may_hold(self, witness: Str) -> List<Root> {
   @latest.get(witness) else [Range.new().root()]
 }
 
-pub fn Ledger.is_due(self, witness: Str, root: Root) -> Bool { @may_hold(witness) != [root] }
+pub fn Ledger.is_due(self, witness: Str, root: Root) -> Bool {
+  // Nobody is passed over who may lack the root.
+  claim result or (@may_hold(witness).has(root) and @may_hold(witness).all(held => held == root))
+
+  @may_hold(witness) != [root]
+}
 
 // The last root that may have been mailed to anyone.
 pub fn Ledger.last_mailed(self) -> Root {
   claim @is_within(result.count)
+  claim if @is_within(0) { result == Range.new().root() } else { @has(result) }
 
   var last = Range.new().root()
   for _, roots in @latest {
@@ -43,6 +49,11 @@ pub fn Ledger.last_mailed(self) -> Root {
   last
 }
 
+// Whether this root is on record for anyone.
+pub spec fn Ledger.has(self, root: Root) -> Bool {
+  any _, roots in @latest { roots.has(root) }
+}
+
 // Whether no root on record is for more entries than this.
 pub spec fn Ledger.is_within(self, count: Int) -> Bool {
   every _, roots in @latest {
@@ -52,10 +63,27 @@ pub spec fn Ledger.is_within(self, count: Int) -> Bool {
 
 // Records that the witness may or may not have been mailed this root.
 pub fn Ledger.record_attempt(edit self, witness: Str, root: Root) {
+  claim every held: Root {
+    @may_hold(witness).has(held) == (held == root or (old self).may_hold(witness).has(held))
+  }
+
+  claim @differs_only_for(witness, old self)
+
   var roots = @may_hold(witness)
   roots.push_unique(root)
   @latest[witness] = roots
 }
 
 // Records that the relay took the mail of this root for the witness.
-pub fn Ledger.record_accepted(edit self, witness: Str, root: Root) { @latest[witness] = [root] }
+pub fn Ledger.record_accepted(edit self, witness: Str, root: Root) {
+  claim @may_hold(witness) == [root] and not @is_due(witness, root)
+  claim @differs_only_for(witness, old self)
+
+  @latest[witness] = [root]
+}
+
+pub spec fn Ledger.differs_only_for(self, witness: Str, earlier: Ledger) -> Bool {
+  every other: Text {
+    other == witness or @latest.get(other) == earlier.latest.get(other)
+  }
+}

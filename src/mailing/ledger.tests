@@ -26,3 +26,9 @@ test "the last root mailed is the largest, whoever got it, and even if they may 
   ledger.record_accepted("cy", root_at(4))
   expect ledger.last_mailed() == root_at(7)
 }
+
+test "of two roots for the same count, only the one that was accepted isn't due" {
+  var ledger = Ledger { latest: Map() }
+  ledger.record_accepted("ann", root_of(["other"]))
+  expect ledger.is_due("ann", root_at(1))
+}
