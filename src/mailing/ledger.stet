@@ -17,10 +17,29 @@ pub Ledger is Json { is_saved = true }
 pub fn new_file() -> (Text, Text) { (ledger_file, folder.encode(Ledger { latest: Map() })) }
 
 pub fn Ledger.load(turn: Turn) -> Ledger fails io.Error | Damaged {
+  // If the file is as `save` left it, this is the ledger that was saved.
+  claim if succeeds {
+    any io.read(path, _) returned saved {
+      path == file_in(turn.dir) and every ledger: Ledger {
+        if saved == folder.encode(ledger).bytes { result == ledger }
+      }
+    }
+  }
+
   folder.load<Ledger>(turn.dir, ledger_file)
 }
 
-pub fn Ledger.save(self, turn: Turn) fails io.Error { turn.save(ledger_file, self) }
+pub fn Ledger.save(self, turn: Turn) fails io.Error {
+  claim if succeeds {
+    any io.save(path, saved, is_durable) returned _ {
+      path == file_in(turn.dir) and saved == folder.encode(self).bytes and is_durable
+    }
+  }
+
+  turn.save(ledger_file, self)
+}
+
+fn file_in(dir: Path) -> Path { "{dir}/{ledger_file}" }
 
 // Someone who was never mailed starts from the empty range's root.
 pub fn Ledger.may_hold(self, witness: Str) -> List<Root> {
