@@ -6,7 +6,7 @@ import smtp
 import range/peaks { Root }
 import server/mail
 import storage/folder { Damaged }
-import storage/store { HeldStore }
+import storage/store { HeldStore, Store }
 import verifier/messages { Rejection }
 import ./config { Address, Config }
 import ./ledger { Ledger }
@@ -16,19 +16,45 @@ import ./letter { shows_extension }
 pub data Missed { witness: Text, reason: Text }
 
 type Outgoing { witness: Text, message: smtp.Mail }
+  claim has_one_recipient(@message) and recipient(@message) == @witness
+
+spec fn has_one_recipient(message: smtp.Mail) -> Bool {
+  message.to.size == 1 and message.cc.is_empty() and message.bcc.is_empty()
+}
+
+spec fn recipient(message: smtp.Mail) -> Str {
+  if message.to.first() is some(first) { first.address.as_str() } else { "" }
+}
+
+// Whether the mail passes the verifier, with a proof from the last root that was mailed to anyone
+// and from each that its recipient may hold, and no root that was mailed is for more entries.
+spec fn follows_record(message: smtp.Mail, mailed: Ledger, root: Root) -> Bool {
+  shows_extension(message.text, mailed.last_mailed(), root)
+    and mailed.is_within(root.count)
+    and every held in mailed.may_hold(recipient(message)) {
+      shows_extension(message.text, held, root)
+    }
+}
 
 // Each witness gets a mail of their own, so one who fails doesn't hold up the others.
 pub fn mail_root(log: HeldStore, setup: Config, relay: mail.Relay) -> List<Missed>
     fails io.Error | Damaged | Rejection {
-  // Whatever is sent passes the verifier, with a proof from the last root that was mailed, and no
-  // root that was mailed before is for more entries.
+  spec root = log.store.root
+
+  // Whatever is sent is for just one of the witnesses, who can follow it.
   claim before mail.Session.send(_, message) {
-    last Ledger.load returned earlier
-      and shows_extension(message.text, earlier.last_mailed(), log.store.root)
-      and earlier.is_within(log.store.root.count)
+    has_one_recipient(message) and any witness in setup.witnesses { witness == recipient(message) }
   }
 
-  claim before mail.Session.send(_, _) { Ledger.save returned _ }
+  claim before mail.Session.send(_, message) {
+    last Ledger.load returned earlier and follows_record(message, earlier, root)
+  }
+
+  // If this run dies, the next one has to know that this witness may hold this root.
+  claim before mail.Session.send(_, message) {
+    last Ledger.save(saved, _) returned _ and saved.may_hold(recipient(message)).has(root)
+  }
+
   claim never uses network except [mail.Session.send, mail.Session.close]
 
   earlier = Ledger.load(log.turn)
@@ -36,28 +62,44 @@ pub fn mail_root(log: HeldStore, setup: Config, relay: mail.Relay) -> List<Misse
   if due.is_empty() { return [] }
 
   // Every letter is verified before any is recorded or sent.
-  subject = "{setup.name}: root for {log.store.root.count.with_noun("entry", "entries")}"
-  var outbox = List<Outgoing>()
-  for witness in due {
-    invariant every outgoing in outbox {
-      shows_extension(outgoing.message.text, earlier.last_mailed(), log.store.root)
-        and earlier.is_within(log.store.root.count)
-    }
+  outbox = write_all(log.store, earlier, setup, due)
 
-    text = letter.write(log.store, earlier, witness)
-    message = smtp.Mail { sender: mailbox(setup.sender), to: [mailbox(witness)], subject, text }
-    outbox.push(Outgoing { witness, message })
+  var attempted = copy earlier
+  for at, witness in due {
+    invariant every done in 0..at { attempted.may_hold(due[done]).has(root) }
+
+    attempted.record_attempt(witness, log.store.root)
   }
 
-  // If this run dies, the next one has to know that any of these may have been sent.
-  var attempted = copy earlier
-  for witness in due { attempted.record_attempt(witness, log.store.root) }
   attempted.save(log.turn)
 
   var settled = copy earlier
   missed = send_all(outbox, log.store.root, relay, edit settled)
   settled.save(log.turn)
   missed
+}
+
+fn write_all(log: Store, mailed: Ledger, setup: Config, witnesses: [Address]) -> List<Outgoing> {
+  claim if succeeds {
+    result.size == witnesses.size and every at, outgoing in result {
+      outgoing.witness == witnesses[at] and follows_record(outgoing.message, mailed, log.root)
+    }
+  }
+
+  subject = "{setup.name}: root for {log.root.count.with_noun("entry", "entries")}"
+  var outbox = List<Outgoing>()
+  for done, witness in witnesses {
+    invariant outbox.size == done
+    invariant every at, outgoing in outbox {
+      outgoing.witness == witnesses[at] and follows_record(outgoing.message, mailed, log.root)
+    }
+
+    text = letter.write(log, mailed, witness)
+    message = smtp.Mail { sender: mailbox(setup.sender), to: [mailbox(witness)], subject, text }
+    outbox.push(Outgoing { witness, message })
+  }
+
+  outbox
 }
 
 // Sends the mails of this root, and records in `mailed` each that was or may have been sent.

@@ -7,6 +7,7 @@ import range/peaks { Range, Root }
 import storage/folder { Damaged, Turn }
 
 const ledger_file = "mailed.json"
+const empty_root: Root = Range.new().root()
 
 // For each address, the roots that may be the latest one it was mailed. That's one root, unless the
 // fate of some mail is unknown. An address stays here after it's taken off the list of witnesses.
@@ -42,9 +43,7 @@ pub fn Ledger.save(self, turn: Turn) fails io.Error {
 fn file_in(dir: Path) -> Path { "{dir}/{ledger_file}" }
 
 // Someone who was never mailed starts from the empty range's root.
-pub fn Ledger.may_hold(self, witness: Str) -> List<Root> {
-  @latest.get(witness) else [Range.new().root()]
-}
+pub fn Ledger.may_hold(self, witness: Str) -> List<Root> { @latest.get(witness) else [empty_root] }
 
 pub fn Ledger.is_due(self, witness: Str, root: Root) -> Bool {
   // Nobody is passed over who may lack the root.
@@ -56,9 +55,9 @@ pub fn Ledger.is_due(self, witness: Str, root: Root) -> Bool {
 // The last root that may have been mailed to anyone.
 pub fn Ledger.last_mailed(self) -> Root {
   claim @is_within(result.count)
-  claim if @is_within(0) { result == Range.new().root() } else { @has(result) }
+  claim if @is_within(0) { result == empty_root } else { @has(result) }
 
-  var last = Range.new().root()
+  var last = empty_root
   for _, roots in @latest {
     for root in roots {
       if root.count > last.count { last = root }

@@ -24,6 +24,7 @@ const introduction = """
 // Whether the verifier reads `root` from this text, every proof in it verifies, and one of them is
 // from `old_root`.
 pub spec fn shows_extension(text: Str, old_root: Root, root: Root) -> Bool {
+  opaque
   Announcement.parse(text) returns announcement
     and announcement.root == root
     and announcement.proofs.all(evidence => is_consistent(evidence, root))
