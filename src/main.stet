@@ -71,6 +71,18 @@ const exit_unfinished: u8 = 3
 // No mail goes around the checks in `mail_root`.
 claim never uses network except [announce.mail_root]
 
+// Nothing else changes the record of mail, or the range.
+claim never uses Ledger.save except [announce.mail_root]
+
+claim never uses files except [
+  files.read,
+  io.lock,
+  io.sync,
+  folder.create,
+  HeldStore.append,
+  Ledger.save,
+]
+
 fn main() -> u8 {
   command = cli.read<Command>("root-witness") catch e { return cli.report(e) }
   run(command) catch failure {

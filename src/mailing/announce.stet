@@ -36,6 +36,36 @@ spec fn follows_record(message: smtp.Mail, mailed: Ledger, root: Root) -> Bool {
     }
 }
 
+// Whether the relay has taken a mail for this witness.
+spec fn was_accepted(witness: Str) -> Bool {
+  any mail.Session.send(_, message) returned :accepted(_) { recipient(message) == witness }
+}
+
+// Whether `now` is still a true record after the mails of `root` so far, if `earlier` was before
+// them.
+spec fn is_up_to_date(now: Ledger, earlier: Ledger, root: Root) -> Bool {
+  // Only a mail that the relay is known not to have taken is left out.
+  has_each_mail = every mail.Session.send(_, message) returned outcome {
+    outcome is :rejected(_) | :retry(_) or now.may_hold(recipient(message)).has(root)
+  }
+
+  // A witness's roots are only forgotten once the relay has taken this one for them.
+  forgets_nothing = every witness: Text {
+    was_accepted(witness)
+      or every held in earlier.may_hold(witness) { now.may_hold(witness).has(held) }
+  }
+
+  adds_no_other = every witness: Text {
+    every held in now.may_hold(witness) { held == root or earlier.may_hold(witness).has(held) }
+  }
+
+  has_each_mail and forgets_nothing and adds_no_other
+}
+
+spec fn is_listed(witness: Str, missed: [Missed]) -> Bool {
+  any one in missed { one.witness == witness }
+}
+
 // Each witness gets a mail of their own, so one who fails doesn't hold up the others.
 pub fn mail_root(log: HeldStore, setup: Config, relay: mail.Relay) -> List<Missed>
     fails io.Error | Damaged | Rejection {
@@ -55,6 +85,18 @@ pub fn mail_root(log: HeldStore, setup: Config, relay: mail.Relay) -> List<Misse
     last Ledger.save(saved, _) returned _ and saved.may_hold(recipient(message)).has(root)
   }
 
+  // No save of the record leaves out a root that a witness may hold, or makes one up.
+  claim before Ledger.save(saved, _) {
+    last Ledger.load returned earlier and is_up_to_date(saved, earlier, root)
+  }
+
+  // Each witness already had the root, or has now been mailed it, or is reported as missed.
+  claim if succeeds {
+    last Ledger.load returned earlier and every witness in setup.witnesses {
+      not earlier.is_due(witness, root) or was_accepted(witness) or is_listed(witness, result)
+    }
+  }
+
   claim never uses network except [mail.Session.send, mail.Session.close]
 
   earlier = Ledger.load(log.turn)
@@ -67,6 +109,7 @@ pub fn mail_root(log: HeldStore, setup: Config, relay: mail.Relay) -> List<Misse
   var attempted = copy earlier
   for at, witness in due {
     invariant every done in 0..at { attempted.may_hold(due[done]).has(root) }
+    invariant is_up_to_date(attempted, earlier, root)
 
     attempted.record_attempt(witness, log.store.root)
   }
@@ -109,8 +152,18 @@ fn send_all(
   relay: mail.Relay,
   edit mailed: Ledger,
 ) -> List<Missed> {
+  claim is_up_to_date(mailed, old mailed, root)
+  claim every outgoing in outbox {
+    was_accepted(outgoing.witness) or is_listed(outgoing.witness, result)
+  }
+
   var session = mail.new_session(relay, mail.Options {}), missed = List<Missed>()
   for at, outgoing in outbox {
+    invariant is_up_to_date(mailed, old mailed, root)
+    invariant every done in 0..at {
+      was_accepted(outbox[done].witness) or is_listed(outbox[done].witness, missed)
+    }
+
     witness = outgoing.witness
     match session.send(outgoing.message) {
       :accepted(_) => mailed.record_accepted(witness, root)
