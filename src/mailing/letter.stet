@@ -6,7 +6,7 @@ import range/peaks { Root }
 import storage/folder { Damaged }
 import storage/prover
 import storage/store { Store }
-import verifier/messages { Announcement, Rejection }
+import verifier/messages { Announcement, Rejection, check_announcement }
 import verifier/verify { ConsistencyProof, is_consistent }
 import ./ledger { Ledger }
 
@@ -29,6 +29,12 @@ pub spec fn shows_extension(text: Str, old_root: Root, root: Root) -> Bool {
     and announcement.root == root
     and announcement.proofs.all(evidence => is_consistent(evidence, root))
     and any evidence in announcement.proofs { evidence.old_root == old_root }
+}
+
+// A witness who holds `old_root` accepts such a text, and keeps `root`.
+pub proof fn witness_accepts(text: Str, old_root: Root, root: Root) {
+  require shows_extension(text, old_root, root)
+  claim check_announcement(text, old_root) == root
 }
 
 // Announces the log's latest root, with a proof from the last root that was mailed to anyone, and

@@ -48,13 +48,26 @@ pub Rejection is Shown {
 // Checks a mail for a witness whose latest root is `held`, and returns the root to keep next.
 // `held` is none for a witness's first mail.
 pub fn check_announcement(text: Str, held: Root?) -> Root fails Rejection {
+  claim if Announcement.parse(text) returns announcement {
+    succeeds == (announcement.is_valid() and announcement.follows(held))
+  }
+
+  claim if succeeds {
+    Announcement.parse(text) returns announcement and result == announcement.root
+  }
+
+  // A witness is never taken back to fewer entries, or given another root for as many.
+  claim if succeeds and held is some(previous) {
+    result == previous or result.count > previous.count
+  }
+
   announcement = Announcement.parse(text)
   announcement.check(held)
   announcement.root
 }
 
 pub fn Announcement.check(self, held: Root?) fails Rejection {
-  claim succeeds == (@proofs.all(evidence => is_consistent(evidence, @root)) and @follows(held))
+  claim succeeds == (@is_valid() and @follows(held))
 
   if @proofs.first_where(evidence => not is_consistent(evidence, @root)) is some(evidence) {
     fail Rejection.invalid_proof(evidence.old_root, @root)
@@ -72,6 +85,10 @@ pub fn Announcement.check(self, held: Root?) fails Rejection {
   fail Rejection.no_proof_from(previous)
 }
 
+pub spec fn Announcement.is_valid(self) -> Bool {
+  @proofs.all(evidence => is_consistent(evidence, @root))
+}
+
 // Whether a witness who holds this root is given the same one again, or a proof from it.
 pub spec fn Announcement.follows(self, held: Root?) -> Bool {
   previous = held else return true
@@ -80,6 +97,18 @@ pub spec fn Announcement.follows(self, held: Root?) -> Bool {
 
 // Checks that `entry` is under a root that the reader holds, and returns its number.
 pub fn check_inclusion(text: Str, entry: [u8], held: Root) -> Count fails Rejection {
+  claim if Inclusion.parse(text) returns inclusion {
+    succeeds
+      == (inclusion.root == held
+        and included_at(inclusion.evidence, leaf_hash(entry), held) == inclusion.number)
+  }
+
+  claim if succeeds {
+    Inclusion.parse(text) returns inclusion and result == inclusion.number
+  }
+
+  claim if succeeds { 1 <= result <= held.count }
+
   inclusion = Inclusion.parse(text)
   if inclusion.root != held { fail Rejection.other_root(held, inclusion.root) }
   if included_at(inclusion.evidence, leaf_hash(entry), held) != inclusion.number {
