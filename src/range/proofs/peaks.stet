@@ -93,11 +93,10 @@ proof fn lowest_bit_is_unique(count: Count, a: Height, b: Height) {
   lowest_bit_limits_alignment(count, b, a)
 }
 
-proof fn same_leaves_same_peaks(a: [Subtree], b: [Subtree], leaves: [Hash]) {
+pub proof fn same_count_same_heights(a: [Subtree], b: [Subtree]) {
   require is_descending(a), is_descending(b), leaf_count(a) == leaf_count(b) <= max_count
-  require match_leaves(a, leaves, 0), match_leaves(b, leaves, 0)
   decreases a.size
-  claim a == b
+  claim a.size == b.size and every at in 0..a.size { a[at].height == b[at].height }
 
   if a.last() is some(last) {
     prove leaf_count(a) == leaf_count(a[..a.size - 1]) + (1 << last.height)
@@ -111,6 +110,20 @@ proof fn same_leaves_same_peaks(a: [Subtree], b: [Subtree], leaves: [Hash]) {
     last_peak_is_lowest_bit(a)
     last_peak_is_lowest_bit(b)
     lowest_bit_is_unique(leaf_count(a), a[a.size - 1].height, b[b.size - 1].height)
+    same_count_same_heights(a[..a.size - 1], b[..b.size - 1])
+  }
+}
+
+proof fn same_leaves_same_peaks(a: [Subtree], b: [Subtree], leaves: [Hash]) {
+  require is_descending(a), is_descending(b), leaf_count(a) == leaf_count(b) <= max_count
+  require match_leaves(a, leaves, 0), match_leaves(b, leaves, 0)
+  decreases a.size
+  claim a == b
+
+  same_count_same_heights(a, b)
+  if a.last() is some(last) {
+    prove leaf_count(a) == leaf_count(a[..a.size - 1]) + (1 << last.height)
+    prove leaf_count(b) == leaf_count(b[..b.size - 1]) + (1 << last.height)
     same_leaves_same_peaks(a[..a.size - 1], b[..b.size - 1], leaves)
   }
 }

@@ -1,0 +1,147 @@
+// What follows from two equal hashes. This is only for proofs.
+//
+// SHA-256 has collisions, so a proof that assumed it has none would say nothing. Each lemma instead
+// takes `hashed`, a list that has certain inputs and no collision among them. Those inputs are
+// quick to work out, so anyone who breaks a lemma's claim has found a collision.
+pub module
+
+import sha256
+import ./hashing { Hash, bag, joined, leaf_hash, leaf_input, parent_hash, parent_input, root_input }
+import ./peaks {
+  Height, Range, Subtree, is_descending, leaf_count, match_leaves, max_count, tree_hash,
+}
+
+pub spec fn has_no_collision(hashed: [List<u8>]) -> Bool {
+  opaque
+  every a in hashed {
+    every b in hashed { a == b or sha256.sha256_of(a) != sha256.sha256_of(b) }
+  }
+}
+
+// Whether `hashed` has the input at the top of each perfect tree over a stretch of these leaves.
+pub spec fn has_tree_inputs(hashed: [List<u8>], leaves: [Hash]) -> Bool {
+  opaque
+  every height in 0..55 {
+    every first in 0..=leaves.size - (2 << height) { hashed.has(tree_input(leaves, first, height)) }
+  }
+}
+
+// The input that joins two trees of this height.
+spec fn tree_input(leaves: [Hash], first: Int, height: Height) -> [u8] {
+  parent_input(tree_hash(leaves, first, height), tree_hash(leaves, first + (1 << height), height))
+}
+
+pub spec fn has_root_input(hashed: [List<u8>], range: Range) -> Bool {
+  hashed.has(root_input(range.count, range.peaks.map(peak => peak.hash)))
+}
+
+proof fn same_input(hashed: [List<u8>], a: [u8], b: [u8]) {
+  require has_no_collision(hashed), hashed.has(a), hashed.has(b)
+  require sha256.sha256_of(a) == sha256.sha256_of(b)
+  claim a == b
+
+  unfold has_no_collision(hashed)
+}
+
+pub proof fn same_entry(hashed: [List<u8>], a: List<u8>, b: List<u8>) {
+  require has_no_collision(hashed), hashed.has(leaf_input(a)), hashed.has(leaf_input(b))
+  require sha256.sha256_of(leaf_input(a)) == sha256.sha256_of(leaf_input(b))
+  claim a == b
+
+  same_input(hashed, leaf_input(a), leaf_input(b))
+  prove leaf_input(a)[1..] == a and leaf_input(b)[1..] == b
+}
+
+proof fn same_children(hashed: [List<u8>], a: (Hash, Hash), b: (Hash, Hash)) {
+  require has_no_collision(hashed)
+  require hashed.has(parent_input(a.0, a.1)), hashed.has(parent_input(b.0, b.1))
+  require parent_hash(a.0, a.1) == parent_hash(b.0, b.1)
+  claim a == b
+
+  same_input(hashed, parent_input(a.0, a.1), parent_input(b.0, b.1))
+  prove parent_input(a.0, a.1)[1..33] == a.0.bytes and parent_input(b.0, b.1)[1..33] == b.0.bytes
+  prove parent_input(a.0, a.1)[33..] == a.1.bytes and parent_input(b.0, b.1)[33..] == b.1.bytes
+}
+
+proof fn same_joined(a: [Hash], b: [Hash]) {
+  require joined(a) == joined(b)
+  decreases a.size
+  claim a == b
+
+  if a.size > 0 {
+    split = joined(a).size - 32
+    prove joined(a)[..split] == joined(a[..a.size - 1])
+      and joined(a)[split..] == a[a.size - 1].bytes
+    prove joined(b)[..split] == joined(b[..b.size - 1])
+      and joined(b)[split..] == b[b.size - 1].bytes
+    same_joined(a[..a.size - 1], b[..b.size - 1])
+  }
+}
+
+// A root fixes the peaks.
+pub proof fn same_root_same_peaks(hashed: [List<u8>], a: Range, b: Range) {
+  require has_no_collision(hashed), has_root_input(hashed, a), has_root_input(hashed, b)
+  require a.root() == b.root()
+  claim a.peaks == b.peaks
+
+  (hashes_a, hashes_b) = (a.peaks.map(peak => peak.hash), b.peaks.map(peak => peak.hash))
+  same_input(hashed, root_input(a.count, hashes_a), root_input(b.count, hashes_b))
+  prove root_input(a.count, hashes_a)[9..] == joined(hashes_a)
+  prove root_input(b.count, hashes_b)[9..] == joined(hashes_b)
+  same_joined(hashes_a, hashes_b)
+  peaks.same_count_same_heights(a.peaks, b.peaks)
+}
+
+proof fn has_tree_input(hashed: [List<u8>], leaves: [Hash], first: Int, height: Height) {
+  require has_tree_inputs(hashed, leaves),
+    height < 55,
+    0 <= first,
+    first + (2 << height) <= leaves.size
+  claim hashed.has(tree_input(leaves, first, height))
+
+  unfold has_tree_inputs(hashed, leaves)
+}
+
+proof fn same_tree_same_leaves(
+  hashed: [List<u8>],
+  a: [Hash],
+  b: [Hash],
+  first: Int,
+  height: Height,
+) {
+  require has_no_collision(hashed), has_tree_inputs(hashed, a), has_tree_inputs(hashed, b)
+  require 0 <= first, first + (1 << height) <= min(a.size, b.size)
+  require tree_hash(a, first, height) == tree_hash(b, first, height)
+  decreases height
+  claim every at in first..first + (1 << height) { a[at] == b[at] }
+
+  if height > 0 {
+    (below, middle) = (height - 1, first + (1 << (height - 1)))
+    has_tree_input(hashed, a, first, below)
+    has_tree_input(hashed, b, first, below)
+    same_children(
+      hashed,
+      (tree_hash(a, first, below), tree_hash(a, middle, below)),
+      (tree_hash(b, first, below), tree_hash(b, middle, below)),
+    )
+    same_tree_same_leaves(hashed, a, b, first, below)
+    same_tree_same_leaves(hashed, a, b, middle, below)
+  }
+}
+
+// The peaks fix the leaves below them.
+pub proof fn same_peaks_same_leaves(hashed: [List<u8>], peaks: [Subtree], a: [Hash], b: [Hash]) {
+  require has_no_collision(hashed), has_tree_inputs(hashed, a), has_tree_inputs(hashed, b)
+  require leaf_count(peaks) <= min(a.size, b.size),
+    match_leaves(peaks, a, 0),
+    match_leaves(peaks, b, 0)
+  decreases peaks.size
+  claim every at in 0..leaf_count(peaks) { a[at] == b[at] }
+
+  if peaks.last() is some(last) {
+    earlier = peaks[..peaks.size - 1]
+    prove leaf_count(peaks) == leaf_count(earlier) + (1 << last.height)
+    same_peaks_same_leaves(hashed, earlier, a, b)
+    same_tree_same_leaves(hashed, a, b, leaf_count(earlier), last.height)
+  }
+}
