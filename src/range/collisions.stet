@@ -8,7 +8,8 @@ pub module
 import sha256
 import ./hashing { Hash, bag, joined, leaf_hash, leaf_input, parent_hash, parent_input, root_input }
 import ./peaks {
-  Height, Range, Subtree, is_descending, leaf_count, match_leaves, max_count, tree_hash,
+  Height, Range, all_merged, merged, merges, parent_of, Subtree, is_descending, leaf_count,
+  match_leaves, max_count, tree_hash,
 }
 
 pub spec fn has_no_collision(hashed: [List<u8>]) -> Bool {
@@ -33,6 +34,23 @@ spec fn tree_input(leaves: [Hash], first: Int, height: Height) -> [u8] {
 
 pub spec fn has_root_input(hashed: [List<u8>], range: Range) -> Bool {
   hashed.has(root_input(range.count, range.peaks.map(peak => peak.hash)))
+}
+
+// Whether `hashed` has each input that's hashed in appending these subtrees to these peaks.
+pub spec fn has_append_inputs(hashed: [List<u8>], peaks: [Subtree], subtrees: [Subtree]) -> Bool {
+  last = subtrees.last() else return true
+  earlier = subtrees[..subtrees.size - 1]
+  has_append_inputs(hashed, peaks, earlier)
+    and has_merge_inputs(hashed, all_merged(peaks, earlier), last)
+}
+
+spec fn has_merge_inputs(hashed: [List<u8>], peaks: [Subtree], top: Subtree) -> Bool {
+  decreases peaks.size
+
+  if not merges(peaks, top) { return true }
+  left = peaks[peaks.size - 1]
+  hashed.has(parent_input(left.hash, top.hash))
+    and has_merge_inputs(hashed, peaks[..peaks.size - 1], parent_of(left, top))
 }
 
 proof fn same_input(hashed: [List<u8>], a: [u8], b: [u8]) {
@@ -143,5 +161,59 @@ pub proof fn same_peaks_same_leaves(hashed: [List<u8>], peaks: [Subtree], a: [Ha
     prove leaf_count(peaks) == leaf_count(earlier) + (1 << last.height)
     same_peaks_same_leaves(hashed, earlier, a, b)
     same_tree_same_leaves(hashed, a, b, leaf_count(earlier), last.height)
+  }
+}
+
+proof fn only_true_subtree_merges(
+  hashed: [List<u8>],
+  leaves: [Hash],
+  peaks: [Subtree],
+  top: Subtree,
+) {
+  require has_no_collision(hashed),
+    has_tree_inputs(hashed, leaves),
+    has_merge_inputs(hashed, peaks, top)
+  require leaf_count(peaks) + (1 << top.height) <= leaves.size,
+    match_leaves(merged(peaks, top), leaves, 0)
+  decreases peaks.size
+  claim match_leaves(peaks, leaves, 0)
+    and top.hash == tree_hash(leaves, leaf_count(peaks), top.height)
+
+  if merges(peaks, top) {
+    (earlier, left) = (peaks[..peaks.size - 1], peaks[peaks.size - 1])
+    (first, middle) = (leaf_count(earlier), leaf_count(peaks))
+    prove middle == first + (1 << top.height)
+    only_true_subtree_merges(hashed, leaves, earlier, parent_of(left, top))
+    has_tree_input(hashed, leaves, first, top.height)
+    same_children(
+      hashed,
+      (left.hash, top.hash),
+      (tree_hash(leaves, first, top.height), tree_hash(leaves, middle, top.height)),
+    )
+  } else {
+    prove (peaks + [top])[..peaks.size] == peaks
+  }
+}
+
+// If appending ends in the true peaks, then it began with true ones, and each subtree was true.
+pub proof fn only_true_subtrees_append(
+  hashed: [List<u8>],
+  leaves: [Hash],
+  peaks: [Subtree],
+  subtrees: [Subtree],
+) {
+  require has_no_collision(hashed),
+    has_tree_inputs(hashed, leaves),
+    has_append_inputs(hashed, peaks, subtrees)
+  require leaf_count(peaks) + leaf_count(subtrees) <= leaves.size
+  require match_leaves(all_merged(peaks, subtrees), leaves, 0)
+  decreases subtrees.size
+  claim match_leaves(peaks, leaves, 0) and match_leaves(subtrees, leaves, leaf_count(peaks))
+
+  if subtrees.last() is some(last) {
+    earlier = subtrees[..subtrees.size - 1]
+    prove leaf_count(subtrees) == leaf_count(earlier) + (1 << last.height)
+    only_true_subtree_merges(hashed, leaves, all_merged(peaks, earlier), last)
+    only_true_subtrees_append(hashed, leaves, peaks, earlier)
   }
 }

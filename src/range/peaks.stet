@@ -64,6 +64,33 @@ pub spec fn are_aligned(subtrees: [Subtree], first: Int) -> Bool {
   }
 }
 
+// The peaks after `top` is appended to them.
+pub spec fn merged(peaks: [Subtree], top: Subtree) -> [Subtree] {
+  decreases peaks.size
+  claim leaf_count(result) == leaf_count(peaks) + (1 << top.height)
+
+  if not merges(peaks, top) { return peaks + [top] }
+  merged(peaks[..peaks.size - 1], parent_of(peaks[peaks.size - 1], top))
+}
+
+pub spec fn merges(peaks: [Subtree], top: Subtree) -> Bool {
+  peaks.last() is some(left) and left.height == top.height and top.height < 55
+}
+
+pub spec fn parent_of(left: Subtree, right: Subtree) -> Subtree {
+  require right.height < 55
+
+  Subtree { height: right.height + 1, hash: parent_hash(left.hash, right.hash) }
+}
+
+// The peaks after each of the subtrees is appended to them.
+pub spec fn all_merged(peaks: [Subtree], subtrees: [Subtree]) -> [Subtree] {
+  claim leaf_count(result) == leaf_count(peaks) + leaf_count(subtrees)
+
+  last = subtrees.last() else return peaks
+  merged(all_merged(peaks, subtrees[..subtrees.size - 1]), last)
+}
+
 pub fn Range.new() -> Range { Range {} }
 
 pub fn Range.root(self) -> Root {
@@ -81,6 +108,7 @@ pub fn Range.can_append(self, height: Height) -> Bool {
 pub fn Range.append(edit self, subtree: Subtree, edit nodes: List<Hash>) {
   require @can_append(subtree.height)
   claim @count == old @count + (1 << subtree.height)
+  claim @peaks == merged(old @peaks, subtree)
 
   // Earlier nodes stay as they were, and so does each peak that isn't now under the last one.
   claim (old nodes).is_prefix_of(nodes)
@@ -100,6 +128,7 @@ pub fn Range.append(edit self, subtree: Subtree, edit nodes: List<Hash>) {
     invariant @peaks.is_prefix_of(old @peaks) and (old nodes).is_prefix_of(nodes)
     invariant @peaks.is_empty() or top.height <= @peaks[@peaks.size - 1].height
     invariant leaf_count(@peaks) + (1 << top.height) == @count + (1 << subtree.height)
+    invariant merged(@peaks, top) == merged(old @peaks, subtree)
 
     invariant every leaves: List<Hash> {
       if match_leaves(old @peaks, leaves, 0)
@@ -125,6 +154,7 @@ pub fn Range.extended(self, subtrees: [Subtree]) -> Range? {
   }
 
   claim if result is some(range) { range.count == @count + leaf_count(subtrees) }
+  claim if result is some(range) { range.peaks == all_merged(@peaks, subtrees) }
   claim if result is some(range) and range.count == @count { range == self }
   claim every leaves: List<Hash> {
     if result is some(range)
@@ -137,6 +167,7 @@ pub fn Range.extended(self, subtrees: [Subtree]) -> Range? {
   var range = self, nodes = List<Hash>()
   for at, subtree in subtrees {
     invariant range.count == @count + leaf_count(subtrees[..at])
+    invariant range.peaks == all_merged(@peaks, subtrees[..at])
     invariant range.count > @count or range == self
     invariant every leaves: List<Hash> {
       if match_leaves(@peaks, leaves, 0) and match_leaves(subtrees[..at], leaves, @count) {
