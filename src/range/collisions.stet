@@ -32,8 +32,8 @@ spec fn tree_input(leaves: [Hash], first: Int, height: Height) -> [u8] {
   parent_input(tree_hash(leaves, first, height), tree_hash(leaves, first + (1 << height), height))
 }
 
-pub spec fn has_root_input(hashed: [List<u8>], range: Range) -> Bool {
-  hashed.has(root_input(range.count, range.peaks.map(peak => peak.hash)))
+pub spec fn has_root_input(hashed: [List<u8>], peaks: [Subtree]) -> Bool {
+  hashed.has(root_input(leaf_count(peaks), peaks.map(peak => peak.hash)))
 }
 
 // Whether `hashed` has each input that's hashed in appending these subtrees to these peaks.
@@ -98,7 +98,7 @@ proof fn same_joined(a: [Hash], b: [Hash]) {
 
 // A root fixes the peaks.
 pub proof fn same_root_same_peaks(hashed: [List<u8>], a: Range, b: Range) {
-  require has_no_collision(hashed), has_root_input(hashed, a), has_root_input(hashed, b)
+  require has_no_collision(hashed), has_root_input(hashed, a.peaks), has_root_input(hashed, b.peaks)
   require a.root() == b.root()
   claim a.peaks == b.peaks
 

@@ -30,7 +30,9 @@ pub fn Hash.from_bytes(bytes: [u8]) -> Hash? {
 pub spec fn leaf_input(entry: [u8]) -> [u8] { [0] + entry }
 pub spec fn parent_input(left: Hash, right: Hash) -> [u8] { [1] + left.bytes + right.bytes }
 
-pub spec fn root_input(count: Size, peaks: [Hash]) -> [u8] {
+pub spec fn root_input(count: Int, peaks: [Hash]) -> [u8] {
+  require count >= 0
+
   [2] + big_endian_bytes(count, 8) + joined(peaks)
 }
 
