@@ -64,6 +64,18 @@ pub spec fn are_aligned(subtrees: [Subtree], first: Int) -> Bool {
   }
 }
 
+// The hashes of the trees of heights `low` to `high` whose leaves stop just before `end`.
+pub spec fn trees_ending_at(leaves: [Hash], end: Int, low: Height, high: Int) -> [Hash] {
+  decreases high + 1
+  claim result.size == max(high - low + 1, 0)
+  claim every height in low..=high {
+    result[height - low] == tree_hash(leaves, end - (1 << height), height)
+  }
+
+  if high < low { return [] }
+  trees_ending_at(leaves, end, low, high - 1) + [tree_hash(leaves, end - (1 << high), high)]
+}
+
 // The peaks after `top` is appended to them.
 pub spec fn merged(peaks: [Subtree], top: Subtree) -> [Subtree] {
   decreases peaks.size
@@ -114,11 +126,15 @@ pub fn Range.append(edit self, subtree: Subtree, edit nodes: List<Hash>) {
   claim (old nodes).is_prefix_of(nodes)
   claim @peaks.size > 0 and @peaks[..@peaks.size - 1].is_prefix_of(old @peaks)
 
-  // Each peak's hash goes on being that of the leaves below it.
+  claim nodes.size == old nodes.size + @count.trailing_zeros() - subtree.height + 1
+
+  // Each peak's hash goes on being that of the leaves below it, and so is each new node's.
   claim every leaves: List<Hash> {
     if match_leaves(old @peaks, leaves, 0)
         and subtree.hash == tree_hash(leaves, old @count, subtree.height) {
       match_leaves(@peaks, leaves, 0)
+        and nodes
+          == old nodes + trees_ending_at(leaves, @count, subtree.height, @count.trailing_zeros())
     }
   }
 
@@ -128,6 +144,8 @@ pub fn Range.append(edit self, subtree: Subtree, edit nodes: List<Hash>) {
     invariant @peaks.is_prefix_of(old @peaks) and (old nodes).is_prefix_of(nodes)
     invariant @peaks.is_empty() or top.height <= @peaks[@peaks.size - 1].height
     invariant leaf_count(@peaks) + (1 << top.height) == @count + (1 << subtree.height)
+    invariant subtree.height <= top.height
+      and nodes.size == old nodes.size + top.height - subtree.height + 1
     invariant merged(@peaks, top) == merged(old @peaks, subtree)
 
     invariant every leaves: List<Hash> {
@@ -135,6 +153,9 @@ pub fn Range.append(edit self, subtree: Subtree, edit nodes: List<Hash>) {
           and subtree.hash == tree_hash(leaves, @count, subtree.height) {
         match_leaves(@peaks, leaves, 0)
           and top.hash == tree_hash(leaves, leaf_count(@peaks), top.height)
+          and nodes
+            == old nodes
+              + trees_ending_at(leaves, @count + (1 << subtree.height), subtree.height, top.height)
       }
     }
 
@@ -145,6 +166,8 @@ pub fn Range.append(edit self, subtree: Subtree, edit nodes: List<Hash>) {
 
   @peaks.push(top)
   @count += 1 << subtree.height
+  proof last_peak_is_lowest_bit(@peaks)
+  proof lowest_bit_is_trailing_zeros(@count, top.height)
 }
 
 // This range with the subtrees appended, or none if one of them can't come next.

@@ -127,3 +127,8 @@ proof fn same_leaves_same_peaks(a: [Subtree], b: [Subtree], leaves: [Hash]) {
     same_leaves_same_peaks(a[..a.size - 1], b[..b.size - 1], leaves)
   }
 }
+
+proof fn lowest_bit_is_trailing_zeros(count: Count, lowest: Height) {
+  require count % (2 << lowest) == 1 << lowest
+  claim count.trailing_zeros() == lowest by bits
+}
