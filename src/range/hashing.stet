@@ -43,6 +43,14 @@ pub spec fn joined(hashes: [Hash]) -> [u8] {
   joined(hashes[..hashes.size - 1]) + last.bytes
 }
 
+pub proof fn joined_in_parts(hashes: [Hash], at: Int) {
+  require 0 <= at <= hashes.size
+  decreases hashes.size
+  claim joined(hashes) == joined(hashes[..at]) + joined(hashes[at..])
+
+  if at < hashes.size { joined_in_parts(hashes[..hashes.size - 1], at) }
+}
+
 pub fn leaf_hash(entry: [u8]) -> Hash {
   claim result.bytes == sha256.sha256_of(leaf_input(entry))
 

@@ -57,6 +57,13 @@ pub spec fn match_leaves(subtrees: [Subtree], leaves: [Hash], first: Int) -> Boo
     and last.hash == tree_hash(leaves, first + leaf_count(earlier), last.height)
 }
 
+// Whether this is the root for the first `root.count` of these leaves.
+pub spec fn is_root_of(root: Root, leaves: [Hash]) -> Bool {
+  any range: Range {
+    range.root() == root and match_leaves(range.peaks, leaves, 0)
+  }
+}
+
 // Whether each of the subtrees that lie side by side from `first` on is a node of the range.
 pub spec fn are_aligned(subtrees: [Subtree], first: Int) -> Bool {
   every at, subtree in subtrees {
@@ -106,6 +113,8 @@ pub spec fn all_merged(peaks: [Subtree], subtrees: [Subtree]) -> [Subtree] {
 pub fn Range.new() -> Range { Range {} }
 
 pub fn Range.root(self) -> Root {
+  claim result.count == @count
+
   Root { count: @count, hash: bag(@count, @peaks.map(peak => peak.hash)) }
 }
 

@@ -5,9 +5,12 @@ pub module
 
 import io
 import json { Json }
-import range/hashing { Hash, hash_size, leaf_hash }
-import range/layout { Span, cover, node_count }
-import range/peaks { Count, Range, Root, Subtree, are_aligned, leaf_count }
+import sha256
+import range/hashing { Hash, hash_size, joined, leaf_hash, leaf_input }
+import range/layout { Span, cover, node_count, nodes_of }
+import range/peaks {
+  Count, Range, Root, Subtree, are_aligned, is_root_of, leaf_count, match_leaves,
+}
 import ./folder { Damaged, Turn }
 
 pub const nodes_file = "range.mmr"
@@ -21,7 +24,8 @@ Head is Json { is_saved = true }
 pub data Full {}
 
 // The range as it was when it was opened.
-pub type Store { nodes: io.File, pub readonly root: Root }
+pub type Store { nodes: io.File, pub readonly root: Root, pub readonly range: Range }
+  claim @range.root() == @root and @range.count == @root.count
 
 // A store that was opened during a turn, so its root stays the latest for as long as this is held.
 // Appending and mailing take one, since from a stale root they'd cut off or unsay another run's
@@ -41,12 +45,13 @@ pub fn Store.open(dir: Path) -> Store fails io.Error | Damaged {
   // still undo, since other entries could then take the place of its own.
   io.sync(dir)
 
-  store = Store { nodes: io.open("{dir}/{nodes_file}"), root }
-  if store.range_at(root.count).root() != root {
+  nodes = io.open("{dir}/{nodes_file}")
+  range = read_range(nodes, root.count)
+  if range.root() != root {
     fail damaged("its peaks don't match the root in {head_file}")
   }
 
-  store
+  Store { nodes, root, range }
 }
 
 // Waits for the folder's turn.
@@ -66,15 +71,7 @@ pub fn Store.subtrees(self, from: Count, to: Count) -> List<Subtree> fails io.Er
     are_aligned(result, from) and from + leaf_count(result) == to
   }
 
-  spans = cover(from, to)
-  var subtrees = List<Subtree>()
-  for at, span in spans {
-    invariant from + leaf_count(subtrees) == if at == 0 { from } else { spans[at - 1].end() }
-
-    subtrees.push(Subtree { height: span.height, hash: @hash_of(span) })
-  }
-
-  subtrees
+  read_subtrees(@nodes, from, to)
 }
 
 // The range as it was when it had `count` entries.
@@ -82,48 +79,160 @@ pub fn Store.range_at(self, count: Count) -> Range fails io.Error | Damaged {
   require count <= @root.count
   claim if succeeds { result.count == count }
 
-  Range.new().extended(@subtrees(0, count)) else panic("the nodes that cover 0..count are peaks")
+  read_range(@nodes, count)
 }
 
-fn Store.hash_of(self, span: Span) -> Hash {
-  bytes = @nodes.read_exact(span.position() * hash_size, hash_size)
+fn read_range(nodes: io.File, count: Count) -> Range {
+  Range.new().extended(read_subtrees(nodes, 0, count))
+    else panic("the nodes that cover 0..count are peaks")
+}
+
+fn read_subtrees(nodes: io.File, from: Count, to: Count) -> List<Subtree> {
+  require from <= to
+  claim if succeeds {
+    are_aligned(result, from) and from + leaf_count(result) == to
+  }
+
+  spans = cover(from, to)
+  var subtrees = List<Subtree>()
+  for at, span in spans {
+    invariant from + leaf_count(subtrees) == if at == 0 { from } else { spans[at - 1].end() }
+
+    subtrees.push(Subtree { height: span.height, hash: read_node(nodes, span) })
+  }
+
+  subtrees
+}
+
+fn read_node(nodes: io.File, span: Span) -> Hash {
+  bytes = nodes.read_exact(span.position() * hash_size, hash_size)
     else fail damaged("it has been cut short")
   Hash.from_bytes(bytes) else panic("read_exact gives the size that was asked for")
 }
 
 fn committed_size(count: Count) -> Int { node_count(count) * hash_size }
 
+// The contents of the file for the first `count` of these leaves.
+pub spec fn file_of(leaves: [Hash], count: Count) -> [u8] { joined(nodes_of(leaves, count)) }
+
+// The lines that have been read from the input so far.
+spec fn lines_read() -> [List<u8>] {
+  io.Reader.read_until.calls.filter_map(call => call.result else none)
+}
+
+// Whether these leaves are those of the range, followed by one for each line.
+spec fn are_continued(leaves: [Hash], range: Range, lines: [List<u8>]) -> Bool {
+  match_leaves(range.peaks, leaves, 0) and every at, line in lines {
+    leaves.get(range.count + at) is some(leaf) and leaf.bytes == sha256.sha256_of(leaf_input(line))
+  }
+}
+
+// Whether each byte in start..end has been written.
+spec fn is_written(start: Int, end: Int) -> Bool {
+  every offset in start..end {
+    any io.File.write_at(_, at, bytes) returned _ { at <= offset < at + bytes.size }
+  }
+}
+
 // Appends each line of the input as an entry. If it fails or is killed, all are stored or none are.
 // A failure doesn't tell which, so it ends the turn.
-pub fn HeldStore.append(take self, edit input: io.Reader) -> HeldStore
-    fails io.Error | Damaged | Full {
+pub fn HeldStore.append(take self, edit input: io.Reader) -> HeldStore fails io.Error | Full {
+  spec earlier = old @store.range
+  spec start = committed_size(earlier.count)
+
   // No committed node is written over or cut off, and the count never goes down.
-  claim before io.File.write_at(_, at, _) { at >= committed_size(@store.root.count) }
-  claim before io.File.resize(_, size) { size >= committed_size(@store.root.count) }
+  claim before io.File.write_at(_, at, _) { at >= start }
+  claim before io.File.resize(_, size) { size == start and io.File.write_at never called }
   claim if succeeds { result.store.root.count >= @store.root.count }
 
-  count = @store.root.count
-  var range = @store.range_at(count), end = committed_size(count), nodes = List<Hash>()
+  // What's written is the end of the file for the old entries and the lines so far.
+  claim before io.File.write_at(_, at, bytes) {
+    every leaves: List<Hash> {
+      if are_continued(leaves, earlier, lines_read())
+          and Count.of(earlier.count + lines_read().size) is some(count) {
+        at + bytes.size == committed_size(count) and bytes == file_of(leaves, count)[at..]
+      }
+    }
+  }
+
+  // The root that's committed is that of the old entries followed by all of the lines.
+  claim before Turn.save<Head>(_, _, head) {
+    last io.Reader.read_until returned none
+      and head.root.count == earlier.count + lines_read().size
+      and every leaves: List<Hash> {
+        if are_continued(leaves, earlier, lines_read()) { is_root_of(head.root, leaves) }
+      }
+  }
+
+  // By then all of its nodes are written, and a power cut can't lose them.
+  claim before Turn.save<Head>(_, _, head) {
+    is_written(start, committed_size(head.root.count))
+      and after io.File.write_at(file, _, _) returned _ {
+        any io.File.sync(synced) returned _ { synced.name == file.name }
+      }
+  }
+
+  claim if succeeds {
+    last Turn.save<Head>(_, name, head) returned _
+      and name == head_file
+      and head.root == result.store.root
+  }
+
+  var range = @store.range, end = committed_size(range.count), nodes = List<Hash>()
   file = io.open_to_write("{@turn.dir}/{nodes_file}", create: false)
   file.resize(end)  // A run that failed may have left nodes that it never committed.
 
+  spec var written = node_count(range.count)
   while input.read_until('\n') is some(entry) {
+    invariant range.count == earlier.count + lines_read().size
+    invariant start <= end == written * hash_size
+    invariant is_written(start, end)
+    invariant every io.File.write_at(target, _, _) returned _ { target.name == file.name }
+    invariant written + nodes.size == node_count(range.count)
+    invariant every leaves: List<Hash> {
+      if are_continued(leaves, earlier, lines_read()) {
+        match_leaves(range.peaks, leaves, 0) and nodes == nodes_of(leaves, range.count)[written..]
+      }
+    }
+
     if not range.can_append(0) { fail Full {} }
     range.append(Subtree { height: 0, hash: leaf_hash(entry) }, edit nodes)
-    if nodes.size >= nodes_per_write { flush(file, edit end, edit nodes) }
+    proof layout.leaf_adds_nodes(range.count)
+    if nodes.size >= nodes_per_write {
+      proof rest_of_file(range.count, written)
+      spec written += nodes.size
+      flush(file, edit end, edit nodes)
+    }
   }
 
+  proof rest_of_file(range.count, written)
   flush(file, edit end, edit nodes)
-  file.sync()  // The head mustn't count nodes that a power cut could lose.
-  @turn.save(head_file, Head { root: range.root() })
-  @store.root = range.root()
-  self
+  file.sync()
+  root = range.root()
+  @turn.save(head_file, Head { root })
+  HeldStore { turn: take @turn, store: Store { nodes: take @store.nodes, root, range } }
 }
 
 fn flush(file: io.File, edit end: Int, edit nodes: List<Hash>) {
-  var bytes = List<u8>()
-  for node in nodes { bytes.extend(node.bytes) }
+  bytes = join(nodes)
   file.write_at(end, bytes)
   end += bytes.size
   nodes.clear()
+}
+
+fn join(nodes: [Hash]) -> List<u8> {
+  claim result == joined(nodes)
+
+  var bytes = List<u8>()
+  for node in nodes { bytes.extend(node.bytes) }
+  bytes
+}
+
+proof fn rest_of_file(count: Count, written: Int) {
+  require 0 <= written <= node_count(count)
+  claim every leaves: List<Hash> {
+    joined(nodes_of(leaves, count)[written..]) == file_of(leaves, count)[written * hash_size..]
+  } by {
+    hashing.joined_in_parts(nodes_of(leaves, count), written)
+  }
 }
