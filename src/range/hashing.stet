@@ -20,6 +20,8 @@ pub Hash is FromText {
 }
 
 pub fn Hash.from_bytes(bytes: [u8]) -> Hash? {
+  claim if result is some(hash) { hash.bytes == bytes } else { bytes.size != hash_size }
+
   if bytes.size != hash_size { return none }
   var hash = Hash { bytes: [0; 32] }
   for at, byte in bytes { hash.bytes[at] = byte }
@@ -49,6 +51,13 @@ pub proof fn joined_in_parts(hashes: [Hash], at: Int) {
   claim joined(hashes) == joined(hashes[..at]) + joined(hashes[at..])
 
   if at < hashes.size { joined_in_parts(hashes[..hashes.size - 1], at) }
+}
+
+pub proof fn hash_is_in_joined(hashes: [Hash], at: Int) {
+  require 0 <= at < hashes.size
+  claim appears_at(joined(hashes), hashes[at].bytes, at * hash_size)
+
+  joined_in_parts(hashes, at + 1)
 }
 
 pub fn leaf_hash(entry: [u8]) -> Hash {

@@ -59,6 +59,7 @@ pub fn cover(from: Count, to: Count) -> List<Span> {
       and span.first == if at == 0 { from } else { result[at - 1].end() }
   }
 
+  claim every span in result { span.end() <= to }
   claim if result.last() is some(last) { last.end() == to }
 
   var spans = List<Span>(), first = from

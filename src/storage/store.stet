@@ -9,7 +9,7 @@ import sha256
 import range/hashing { Hash, hash_size, joined, leaf_hash, leaf_input }
 import range/layout { Span, cover, node_count, nodes_of }
 import range/peaks {
-  Count, Range, Root, Subtree, are_aligned, is_root_of, leaf_count, match_leaves,
+  Count, Range, Root, Subtree, are_aligned, is_root_of, leaf_count, match_leaves, tree_hash,
 }
 import ./folder { Damaged, Turn }
 
@@ -64,11 +64,30 @@ pub fn HeldStore.open(dir: Path) -> HeldStore fails io.Error | Damaged {
 
 pub fn damaged(problem: Str) -> Damaged { Damaged { file: nodes_file, problem } }
 
+// Whether the store is the range over these leaves, and its file is as appending left it.
+pub spec fn Store.is_intact(self, leaves: [Hash]) -> Bool {
+  match_leaves(@range.peaks, leaves, 0) and has_nodes(@nodes, leaves, @root.count)
+}
+
+// Whether each read so far has found the nodes for the first `count` of these leaves.
+spec fn has_nodes(nodes: io.File, leaves: [Hash], count: Count) -> Bool {
+  any contents: List<u8> {
+    io.holds(nodes.name, contents) and file_of(leaves, count).is_prefix_of(contents)
+  }
+}
+
 // The fewest subtrees that cover the leaves in from..to.
 pub fn Store.subtrees(self, from: Count, to: Count) -> List<Subtree> fails io.Error | Damaged {
   require from <= to <= @root.count
   claim if succeeds {
     are_aligned(result, from) and from + leaf_count(result) == to
+  }
+
+  claim never uses files except [files.read]
+  claim every leaves: List<Hash> {
+    if @is_intact(leaves) {
+      fails io.Error or (succeeds and match_leaves(result, leaves, from))
+    }
   }
 
   read_subtrees(@nodes, from, to)
@@ -78,6 +97,11 @@ pub fn Store.subtrees(self, from: Count, to: Count) -> List<Subtree> fails io.Er
 pub fn Store.range_at(self, count: Count) -> Range fails io.Error | Damaged {
   require count <= @root.count
   claim if succeeds { result.count == count }
+  claim every leaves: List<Hash> {
+    if @is_intact(leaves) {
+      fails io.Error or (succeeds and match_leaves(result.peaks, leaves, 0))
+    }
+  }
 
   read_range(@nodes, count)
 }
@@ -93,10 +117,23 @@ fn read_subtrees(nodes: io.File, from: Count, to: Count) -> List<Subtree> {
     are_aligned(result, from) and from + leaf_count(result) == to
   }
 
+  claim every leaves: List<Hash> {
+    every count: Count {
+      if to <= count and has_nodes(nodes, leaves, count) {
+        fails io.Error or (succeeds and match_leaves(result, leaves, from))
+      }
+    }
+  }
+
   spans = cover(from, to)
   var subtrees = List<Subtree>()
   for at, span in spans {
     invariant from + leaf_count(subtrees) == if at == 0 { from } else { spans[at - 1].end() }
+    invariant every leaves: List<Hash> {
+      every count: Count {
+        if to <= count and has_nodes(nodes, leaves, count) { match_leaves(subtrees, leaves, from) }
+      }
+    }
 
     subtrees.push(Subtree { height: span.height, hash: read_node(nodes, span) })
   }
@@ -105,6 +142,16 @@ fn read_subtrees(nodes: io.File, from: Count, to: Count) -> List<Subtree> {
 }
 
 fn read_node(nodes: io.File, span: Span) -> Hash {
+  proved require span.first % (1 << span.height) == 0
+  claim every leaves: List<Hash> {
+    every count: Count {
+      if span.end() <= count and has_nodes(nodes, leaves, count) {
+        fails io.Error or (succeeds and result == tree_hash(leaves, span.first, span.height))
+      }
+    }
+  }
+
+  proof node_is_in_file(span)
   bytes = nodes.read_exact(span.position() * hash_size, hash_size)
     else fail damaged("it has been cut short")
   Hash.from_bytes(bytes) else panic("read_exact gives the size that was asked for")
@@ -234,5 +281,23 @@ proof fn rest_of_file(count: Count, written: Int) {
     joined(nodes_of(leaves, count)[written..]) == file_of(leaves, count)[written * hash_size..]
   } by {
     hashing.joined_in_parts(nodes_of(leaves, count), written)
+  }
+}
+
+proof fn node_is_in_file(span: Span) {
+  require span.first % (1 << span.height) == 0
+  claim every leaves: List<Hash> {
+    every count: Count {
+      if span.end() <= count {
+        appears_at(
+          file_of(leaves, count),
+          tree_hash(leaves, span.first, span.height).bytes,
+          span.position() * hash_size,
+        )
+      }
+    }
+  } by {
+    layout.node_is_at_its_position(leaves, count, span)
+    hashing.hash_is_in_joined(nodes_of(leaves, count), span.position())
   }
 }
