@@ -3,7 +3,8 @@ pub module
 
 part proofs/peaks
 
-import ./hashing { Hash, bag, parent_hash }
+import sha256
+import ./hashing { Hash, bag, parent_hash, root_input }
 
 // A range of this many entries fills the largest file that can be addressed.
 pub const max_count = 1 << 55
@@ -59,9 +60,15 @@ pub spec fn match_leaves(subtrees: [Subtree], leaves: [Hash], first: Int) -> Boo
 
 // Whether this is the root for the first `root.count` of these leaves.
 pub spec fn is_root_of(root: Root, leaves: [Hash]) -> Bool {
+  opaque
   any range: Range {
-    range.root() == root and match_leaves(range.peaks, leaves, 0)
+    range.has_root(root) and match_leaves(range.peaks, leaves, 0)
   }
+}
+
+pub spec fn Range.has_root(self, root: Root) -> Bool {
+  root.count == @count
+    and root.hash.bytes == sha256.sha256_of(root_input(@count, @peaks.map(peak => peak.hash)))
 }
 
 // Whether each of the subtrees that lie side by side from `first` on is a node of the range.
@@ -113,7 +120,10 @@ pub spec fn all_merged(peaks: [Subtree], subtrees: [Subtree]) -> [Subtree] {
 pub fn Range.new() -> Range { Range {} }
 
 pub fn Range.root(self) -> Root {
-  claim result.count == @count
+  claim @has_root(result)
+  claim every leaves: List<Hash> {
+    if match_leaves(@peaks, leaves, 0) { is_root_of(result, leaves) }
+  }
 
   Root { count: @count, hash: bag(@count, @peaks.map(peak => peak.hash)) }
 }
@@ -229,4 +239,26 @@ pub proof fn same_leaves_same_root(a: Range, b: Range, leaves: List<Hash>) {
   claim a.root() == b.root()
 
   same_leaves_same_peaks(a.peaks, b.peaks, leaves)
+}
+
+// Some leaves have just one root for each count.
+pub proof fn root_is_unique(a: Root, b: Root, leaves: [Hash]) {
+  require is_root_of(a, leaves), is_root_of(b, leaves), a.count == b.count
+
+  about is_root_of(a, leaves), is_root_of(b, leaves)
+  claim a == b
+
+  unfold is_root_of(a, leaves)
+  unfold is_root_of(b, leaves)
+  prove every first: Range {
+    every second: Range {
+      if first.count == second.count
+          and match_leaves(first.peaks, leaves, 0)
+          and match_leaves(second.peaks, leaves, 0) {
+        first.peaks == second.peaks
+      }
+    }
+  } by {
+    same_leaves_same_peaks(first.peaks, second.peaks, leaves)
+  }
 }

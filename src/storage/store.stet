@@ -25,7 +25,7 @@ pub data Full {}
 
 // The range as it was when it was opened.
 pub type Store { nodes: io.File, pub readonly root: Root, pub readonly range: Range }
-  claim @range.root() == @root and @range.count == @root.count
+  claim @range.has_root(@root)
 
 // A store that was opened during a turn, so its root stays the latest for as long as this is held.
 // Appending and mailing take one, since from a stale root they'd cut off or unsay another run's
@@ -66,10 +66,12 @@ pub fn damaged(problem: Str) -> Damaged { Damaged { file: nodes_file, problem } 
 
 // Whether the store is the range over these leaves, and its file is as appending left it.
 pub spec fn Store.is_intact(self, leaves: [Hash]) -> Bool {
-  match_leaves(@range.peaks, leaves, 0) and has_nodes(@nodes, leaves, @root.count)
+  is_root_of(@root, leaves) and has_nodes(@nodes, leaves, @root.count)
 }
 
-// Whether each read so far has found the nodes for the first `count` of these leaves.
+// Whether each read so far has found the nodes for the first `count` of these leaves. A write
+// between two reads could make that false, so a pub function that relies on it also claims that it
+// only reads.
 spec fn has_nodes(nodes: io.File, leaves: [Hash], count: Count) -> Bool {
   any contents: List<u8> {
     io.holds(nodes.name, contents) and file_of(leaves, count).is_prefix_of(contents)
@@ -96,6 +98,7 @@ pub fn Store.subtrees(self, from: Count, to: Count) -> List<Subtree> fails io.Er
 // The range as it was when it had `count` entries.
 pub fn Store.range_at(self, count: Count) -> Range fails io.Error | Damaged {
   require count <= @root.count
+  claim never uses files except [files.read]
   claim if succeeds { result.count == count }
   claim every leaves: List<Hash> {
     if @is_intact(leaves) {
