@@ -1,0 +1,28 @@
+part of store
+
+proof fn rest_of_file(count: Count, written: Int) {
+  require 0 <= written <= node_count(count)
+  claim every leaves: List<Hash> {
+    joined(nodes_of(leaves, count)[written..]) == file_of(leaves, count)[written * hash_size..]
+  } by {
+    hashing.joined_in_parts(nodes_of(leaves, count), written)
+  }
+}
+
+proof fn node_is_in_file(span: Span) {
+  require span.first % (1 << span.height) == 0
+  claim every leaves: List<Hash> {
+    every count: Count {
+      if span.end() <= count {
+        appears_at(
+          file_of(leaves, count),
+          tree_hash(leaves, span.first, span.height).bytes,
+          span.position() * hash_size,
+        )
+      }
+    }
+  } by {
+    layout.node_is_at_its_position(leaves, count, span)
+    hashing.hash_is_in_joined(nodes_of(leaves, count), span.position())
+  }
+}
