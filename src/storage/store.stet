@@ -41,11 +41,15 @@ pub fn new_files() -> List<(Text, Text)> {
 
 // Fails unless the stored peaks bag to the stored root.
 pub fn Store.open(dir: Path) -> Store fails io.Error | Damaged {
-  root = folder.load<Head>(dir, head_file).root
+  // Nobody may see a root that a power cut could still undo, since other entries could then take
+  // the place of its own.
+  claim if succeeds {
+    (last folder.load<Head>(dir, head_file) returned head and head.root == result.root)
+      and after folder.load<Head> returned _ { io.sync(dir) returned _ }
+  }
 
-  // A run may have died just after replacing the head. Nobody may see a root that a power cut could
-  // still undo, since other entries could then take the place of its own.
-  io.sync(dir)
+  root = folder.load<Head>(dir, head_file).root
+  io.sync(dir)  // A run may have died just after replacing the head.
 
   nodes = io.open("{dir}/{nodes_file}")
   range = read_range(nodes, root.count)
