@@ -77,6 +77,21 @@ test "verify-entry takes the entry with or without its newline" with scenarios {
   })
 }
 
+test "verify-entry goes by the entry's exact bytes, and the reader's own root" with scenarios {
+  evidence = inclusion_of(numbered_entries(7), 5)
+  with_tool(() => {
+    write_file("proof", Inclusion { number: 5, root: root_at(7), evidence }.to_text())
+    for entry in ["entry 5\r\n", "entry 5\n\n", " entry 5", "entry 5 "] {
+      expect run_command("verify-entry proof --root {root_at(7)}", input: entry)
+        == failed(1, "rejected: the proof doesn't show that this is entry 5")
+    }
+
+    held = root_of(List.filled(7, "other"))
+    expect run_command("verify-entry proof --root {held}", input: "entry 5")
+      == failed(1, "rejected: the proof is for the root {root_at(7)}, and not for {held}")
+  })
+}
+
 test "however entries are batched, the root is the same, and earlier nodes stay" (batches: [u8; 4])
     with scenarios {
   with_log(() => {

@@ -90,3 +90,18 @@ test "an inclusion proof only fits its own entry, number and root" {
   ) fails :not_included(5)
   expect check_inclusion(text, "entry 4", root_at(8)) fails :other_root(_, _)
 }
+
+test "an inclusion proof is one block, with nothing else in it" {
+  text = Inclusion {
+    number: 4,
+    root: root_at(9),
+    evidence: inclusion_of(numbered_entries(9), 4),
+  }.to_text()
+
+  expect check_inclusion(text + text, "entry 4", root_at(9)) fails :several_blocks(_)
+  expect check_inclusion(
+    text.replace("-----END", "entry 5\n-----END"),
+    "entry 4",
+    root_at(9),
+  ) fails :malformed(_)
+}
