@@ -122,6 +122,19 @@ test "init doesn't wipe a log, even one that has lost a file" with scenarios {
   })
 }
 
+test "init doesn't replace a new log's witnesses, even with a list that's as long" with scenarios {
+  with_log(() => {
+    earlier = read_file("log/witnesses.json")
+    outcome = run_command(init.replace("bob", "eve"))
+    expect outcome.exit_code == 2 and outcome.stderr.contains("already exists")
+    expect read_file("log/witnesses.json") == earlier
+  })
+}
+
+test "of two different inits at once, only one succeeds" with scenarios {
+  with_tool(() => check_concurrent(init, init.replace("bob", "eve"), reads: ["root -d log"]))
+}
+
 test "a damaged peak or a short file stops an append" with scenarios {
   with_log(() => {
     grow(0, 3)
@@ -462,5 +475,56 @@ test "the root is mailed even if it can't be printed" with scenarios {
     process.close_output()
     expect process.wait_for_exit(1m) == 3
     expect_witnessed(since, 3)
+  })
+}
+
+test "mail has the sender and the log's name that init was given" with scenarios {
+  with_tool(() => {
+    expect run_command("{init} --name Payroll") == CommandResult {}
+    since = checkpoint()
+    grow(0, 2)
+    expect since.outgoing_calls("MAIL").size == 2
+    for call in since.outgoing_calls("MAIL") {
+      expect call.header("from") == "log@example.com"
+      expect call.header("subject") == "Payroll: root for 2 entries"
+    }
+  })
+}
+
+test "a root that the relay didn't take isn't one that was mailed" with scenarios {
+  with_log(() => {
+    grow(0, 2)
+    set_peer("smtp", each(RelayState.down, :deferring, :refusing).response)
+    expect run_command("append -d log", input: lines(2, 4)).exit_code == 3
+
+    set_peer("smtp", :ok)
+    since = checkpoint()
+    grow(4, 5)
+    proofs = inbox(since, "bob").flat_map(body => Announcement.parse(body).proofs)
+    expect proofs.map(evidence => evidence.old_root) == [root_at(2)]
+  })
+}
+
+test "if a proof fails after an append, nobody is mailed, and the entries count as stored"
+    with scenarios {
+  with_log(() => {
+    grow(0, 1)
+    set_witnesses(["ann"])
+    grow(1, 4)
+
+    // Only the proof from the root that Bob holds needs the first leaf.
+    set_witnesses(["ann", "bob"])
+    var nodes = stored_nodes()
+    nodes[0] ^= 1
+    write_file("log/range.mmr", nodes)
+
+    since = checkpoint()
+    problem = "range.mmr is damaged: it doesn't extend the root {root_at(1)}"
+    expect run_command("append -d log", input: lines(4, 5)) == CommandResult {
+      ..failed(3, "the entries are stored, but mailing failed: {problem}"),
+      stdout: "{root_at(5)}\n",
+    }
+
+    expect since.outgoing_calls("MAIL").is_empty() and stored_count() == 5
   })
 }
