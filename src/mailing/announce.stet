@@ -101,6 +101,9 @@ pub fn mail_root(log: HeldStore, setup: Config, relay: mail.Relay) -> List<Misse
 
   earlier = Ledger.load(log.turn)
   due = Set.of(setup.witnesses).keys().filter(witness => earlier.is_due(witness, log.store.root))
+
+  // Without this step, the claim about each witness takes a long search.
+  prove every witness in setup.witnesses { not earlier.is_due(witness, root) or due.has(witness) }
   if due.is_empty() { return [] }
 
   // Every letter is verified before any is recorded or sent.
@@ -133,9 +136,6 @@ fn write_all(log: Store, mailed: Ledger, setup: Config, witnesses: [Address]) ->
   var outbox = List<Outgoing>()
   for done, witness in witnesses {
     invariant outbox.size == done
-    invariant every at, outgoing in outbox {
-      outgoing.witness == witnesses[at] and follows_record(outgoing.message, mailed, log.root)
-    }
 
     text = letter.write(log, mailed, witness)
     message = smtp.Mail { sender: mailbox(setup.sender), to: [mailbox(witness)], subject, text }

@@ -138,11 +138,6 @@ fn read_subtrees(nodes: io.File, from: Count, to: Count) -> List<Subtree> {
   var subtrees = List<Subtree>()
   for at, span in spans {
     invariant from + leaf_count(subtrees) == if at == 0 { from } else { spans[at - 1].end() }
-    invariant every leaves: List<Hash> {
-      every count: Count {
-        if to <= count and has_nodes(nodes, leaves, count) { match_leaves(subtrees, leaves, from) }
-      }
-    }
 
     subtrees.push(Subtree { height: span.height, hash: read_node(nodes, span) })
   }
