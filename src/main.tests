@@ -380,6 +380,17 @@ test "a witness who is refused doesn't hold up the others, and catches up later"
   })
 }
 
+// A relay may take mail for its own users from anyone, and want a login for other addresses.
+test "a witness for whom the relay wants a login doesn't hold up the others" with scenarios {
+  with_log(() => {
+    since = checkpoint()
+    set_peer_behavior("smtp", Behavior { response: :status(530), path: "ann@example.com" })
+    outcome = run_command("append -d log", input: lines(0, 2))
+    expect counts_kept(since, "bob") == [2]
+    expect outcome.exit_code == 3 and outcome.stderr.count("is still due the root") == 1
+  })
+}
+
 test "runs at the same time mail their roots in order" with scenarios {
   with_log(() => {
     since = checkpoint()
