@@ -41,6 +41,20 @@ spec fn was_accepted(witness: Str) -> Bool {
   any mail.Session.send(_, message) returned :accepted(_) { recipient(message) == witness }
 }
 
+// Whether the relay has been offered a mail for this witness, whatever it answered.
+spec fn was_offered(witness: Str) -> Bool {
+  any mail.Session.send(_, message) returned _ { recipient(message) == witness }
+}
+
+// Whether the relay has failed before it knew who a mail was for.
+spec fn is_relay_unusable() -> Bool {
+  any mail.Session.send returned outcome {
+    outcome is :rejected(receipt) | :retry(receipt)
+      and receipt.is_server_fault
+      and receipt.stage is not :recipients | :data | :body | :end_of_data
+  }
+}
+
 // Whether `now` is still a true record after the mails of `root` so far, if `earlier` was before
 // them.
 spec fn is_up_to_date(now: Ledger, earlier: Ledger, root: Root) -> Bool {
@@ -94,6 +108,13 @@ pub fn mail_root(log: HeldStore, setup: Config, relay: mail.Relay) -> List<Misse
   claim if succeeds {
     last Ledger.load returned earlier and every witness in setup.witnesses {
       not earlier.is_due(witness, root) or was_accepted(witness) or is_listed(witness, result)
+    }
+  }
+
+  // Nobody goes without because of what happened to another witness's mail.
+  claim if succeeds {
+    last Ledger.load returned earlier and every witness in setup.witnesses {
+      not earlier.is_due(witness, root) or was_offered(witness) or is_relay_unusable()
     }
   }
 
@@ -157,12 +178,16 @@ fn send_all(
     was_accepted(outgoing.witness) or is_listed(outgoing.witness, result)
   }
 
+  claim is_relay_unusable() or every outgoing in outbox { was_offered(outgoing.witness) }
+
   var session = mail.new_session(relay, mail.Options {}), missed = List<Missed>()
   for at, outgoing in outbox {
     invariant is_up_to_date(mailed, old mailed, root)
     invariant every done in 0..at {
       was_accepted(outbox[done].witness) or is_listed(outbox[done].witness, missed)
     }
+
+    invariant every done in 0..at { was_offered(outbox[done].witness) }
 
     witness = outgoing.witness
     match session.send(outgoing.message) {
