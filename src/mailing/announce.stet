@@ -201,7 +201,7 @@ fn send_all(
         missed.push(Missed { witness, reason })
 
         // The rest would only wait for the same failure, or repeat a wrong password.
-        if receipt.is_server_fault {
+        if would_fail_anyone(receipt) {
           for untried in outbox[at + 1..] {
             missed.push(Missed { witness: untried.witness, reason })
           }
@@ -214,6 +214,12 @@ fn send_all(
 
   session.close()
   missed
+}
+
+// The library also blames the relay for a 530 to one address, which others may not get.
+fn would_fail_anyone(receipt: mail.Receipt) -> Bool {
+  receipt.is_server_fault
+    and receipt.stage is :connect | :greeting | :hello | :tls | :sign_in | :reset | :sender
 }
 
 fn mailbox(address: Address) -> smtp.Mailbox {
