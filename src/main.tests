@@ -36,6 +36,13 @@ fn stored_nodes() -> List<u8> {
   read_file_bytes("log/range.mmr") else panic("the log has its nodes")
 }
 
+// Damages a node, or mends one that this has damaged.
+fn flip_node(position: Int) {
+  var nodes = stored_nodes()
+  nodes[position * 32] ^= 1
+  write_file("log/range.mmr", nodes)
+}
+
 fn root_at(count: Int) -> Root { root_of(numbered_entries(count)) }
 
 fn printed(root: Root) -> CommandResult { CommandResult { stdout: "{root}\n" } }
@@ -537,5 +544,33 @@ test "if a proof fails after an append, nobody is mailed, and the entries count 
     }
 
     expect since.outgoing_calls("MAIL").is_empty() and stored_count() == 5
+  })
+}
+
+test "a witness whose proof needs a damaged node doesn't hold up the others" with scenarios {
+  with_log(() => {
+    grow(0, 1)
+    set_witnesses(["ann"])
+    grow(1, 4)
+
+    // Only the proof from the root that Bob holds needs the first leaf.
+    set_witnesses(["bob", "ann"])
+    flip_node(0)
+
+    since = checkpoint()
+    problem = "range.mmr is damaged: it doesn't extend the root {root_at(1)}"
+    message = "bob@example.com is still due the root: {problem}"
+    expect run_command("append -d log", input: lines(4, 5))
+      == CommandResult { ..failed(3, message), stdout: "{root_at(5)}\n" }
+    expect run_command("mail -d log") == failed(1, message)
+    expect inbox(since, "ann").map(body => messages.check_announcement(body, root_at(4)))
+      == [root_at(5)]
+    expect inbox(since, "bob").is_empty()
+
+    // Once the file is mended, Bob catches up.
+    flip_node(0)
+    expect run_command("mail -d log") == CommandResult {}
+    expect inbox(since, "bob").map(body => messages.check_announcement(body, root_at(1)))
+      == [root_at(5)]
   })
 }
