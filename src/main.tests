@@ -574,3 +574,39 @@ test "a witness whose proof needs a damaged node doesn't hold up the others" wit
       == [root_at(5)]
   })
 }
+
+fn has_proof_since(count: Int) -> Bool {
+  text = run_command("prove-since -d log {count}").stdout
+  run_command("verify --previous {root_at(count)}", input: text).exit_code == 0
+}
+
+test "whichever node is damaged, just those whose proofs verify are mailed" (
+  batches: [u8; 4],
+  position: u8,
+) with scenarios {
+  set_time_limit(120s)
+  with_log(() => {
+    // Each witness leaves in turn, and the last batch is mailed to nobody.
+    names: List<Str> = ["ann", "bob", "cy"]
+    var count = 0, held = List<Int>()
+    for at in 0..names.size {
+      set_witnesses(names[at..])
+      grow(count, count + 1 + batches[at] % 4)
+      count += 1 + batches[at] % 4
+      held.push(count)
+    }
+
+    set_peer("smtp", :down)
+    last_batch = lines(count, count + 1 + batches[3] % 4)
+    expect run_command("append -d log", input: last_batch).exit_code == 3
+    set_peer("smtp", :ok)
+    set_witnesses(names)
+    flip_node(Int(position) % (stored_nodes().size / 32))
+
+    since = checkpoint()
+    outcome = run_command("mail -d log")
+    has_proofs = held.map(own => has_proof_since(own) and has_proof_since(count))
+    expect names.map(name => inbox(since, name).size == 1) == has_proofs
+    expect outcome.exit_code == if has_proofs.has(false) { 1 } else { 0 }
+  })
+}
