@@ -17,9 +17,9 @@
 - An entry is a line's exact bytes without its LF. A blank line is an entry, a CR is part of one, and so is a last line with no LF. So entry numbers match the audit log's line numbers.
 - A run that adds nothing mails only the witnesses who are still due the root. The empty log's root is never mailed, and a witness's first mail has a proof from it.
 - A root counts as mailed once the relay takes it. If it isn't known whether the relay did, the root is sent again, so a witness may get it twice. `verify` accepts a repeat.
-- A witness who missed some roots gets only the latest. One who is refused doesn't hold up the others, and is tried again on every run.
+- A witness who missed some roots gets only the latest. One who is refused doesn't hold up the others, and is tried again on every run. The others are only given up on if the relay fails before it's told who a mail is for.
 - `verify` rejects a text with two blocks, or with any invalid proof, even one that this witness doesn't need.
 - `append` stores nothing if the relay's setting or witnesses.json is wrong, or if the range doesn't extend the last root mailed.
 - `append` and `mail` take turns, and a turn includes reading the input and mailing. Other commands on a log don't wait for them, apart from `init`.
 - `init` changes nothing if one of the log's files is already there with other contents.
-- Damage to a node below a peak is only noticed when a proof needs that node.
+- Damage to a node below a peak is only noticed when a proof needs that node. If that's the proof from the last root mailed, nobody is mailed. Otherwise only the witnesses who need it go without: they're named, `append` exits with 3, and `mail` with 1.

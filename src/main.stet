@@ -8,7 +8,6 @@ import mailing/config { Address, Config, Witnesses }
 import mailing/ledger { Ledger }
 import mailing/relay
 import range/peaks { Count, Root }
-import server/mail
 import storage/folder { Damaged }
 import storage/prover { TooFew }
 import storage/store { HeldStore, Store }
@@ -148,25 +147,26 @@ fn append(dir: Path, entries: Path?) -> u8 {
     exit_code = report(exit_unfinished, "the entries are stored, but printing the root failed: {e}")
   }
 
-  mailing_code = mail_root(log, setup, through) catch e {
-    report(exit_unfinished, "the entries are stored, but mailing failed: {e}")
+  missed = announce.mail_root(log, setup, through) catch e {
+    return report(exit_unfinished, "the entries are stored, but mailing failed: {e}")
   }
 
-  max(exit_code, mailing_code)
+  report_missed(missed)
+  if missed.is_empty() { exit_code } else { exit_unfinished }
 }
 
 fn mail_again(dir: Path) -> u8 {
   through = relay.from_environment()
-  mail_root(HeldStore.open(dir), Config.load(dir), through)
+  missed = announce.mail_root(HeldStore.open(dir), Config.load(dir), through)
+  report_missed(missed)
+  if missed.any(one => one.is_damage) { return exit_rejected }
+  if missed.is_empty() { 0 } else { exit_unfinished }
 }
 
-fn mail_root(log: HeldStore, setup: Config, through: mail.Relay) -> u8 {
-  var exit_code: u8 = 0
-  for missed in announce.mail_root(log, setup, through) {
-    exit_code = report(exit_unfinished, "{missed.witness} is still due the root: {missed.reason}")
+fn report_missed(missed: [announce.Missed]) {
+  for one in missed {
+    _ = report(exit_unfinished, "{one.witness} is still due the root: {one.reason}")
   }
-
-  exit_code
 }
 
 fn read_input(file: Path?) -> List<u8> { io.reader_or_stdin(file).read_all() }

@@ -523,26 +523,22 @@ test "a root that the relay didn't take isn't one that was mailed" with scenario
   })
 }
 
-test "if a proof fails after an append, nobody is mailed, and the entries count as stored"
+test "if mailing fails after an append, nobody is mailed, and the entries count as stored"
     with scenarios {
   with_log(() => {
-    grow(0, 1)
-    set_witnesses(["ann"])
-    grow(1, 4)
-
-    // Only the proof from the root that Bob holds needs the first leaf.
-    set_witnesses(["ann", "bob"])
-    var nodes = stored_nodes()
-    nodes[0] ^= 1
-    write_file("log/range.mmr", nodes)
-
     since = checkpoint()
-    problem = "range.mmr is damaged: it doesn't extend the root {root_at(1)}"
-    expect run_command("append -d log", input: lines(4, 5)) == CommandResult {
-      ..failed(3, "the entries are stored, but mailing failed: {problem}"),
-      stdout: "{root_at(5)}\n",
-    }
+    process = start_command("append -d log")
+    process.type_text(lines(0, 5))
 
+    // By now it has checked the record of mail, and is waiting for more input.
+    expect process.wait_for_exit(1s) is none
+    remove_file("log/mailed.json")
+    process.close_input()
+
+    problem = `"log/mailed.json": no such file or folder`
+    expect process.wait_for_exit(1m) == 3 and process.stdout() == "{root_at(5)}\n"
+    expect process.stderr()
+      == "root-witness: the entries are stored, but mailing failed: {problem}\n"
     expect since.outgoing_calls("MAIL").is_empty() and stored_count() == 5
   })
 }

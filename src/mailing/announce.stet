@@ -6,14 +6,15 @@ import smtp
 import range/peaks { Root }
 import server/mail
 import storage/folder { Damaged }
+import storage/prover
 import storage/store { HeldStore, Store }
 import verifier/messages { Rejection }
 import ./config { Address, Config }
 import ./ledger { Ledger }
 import ./letter { shows_extension }
 
-// A witness who is still due the root.
-pub data Missed { witness: Text, reason: Text }
+// A witness who is still due the root. If the range is damaged, trying again won't help.
+pub data Missed { witness: Text, reason: Text, is_damage: Bool = false }
 
 type Outgoing { witness: Text, message: smtp.Mail }
   claim has_one_recipient(@message) and recipient(@message) == @witness
@@ -55,6 +56,11 @@ spec fn is_relay_unusable() -> Bool {
   }
 }
 
+// Whether the proofs for this witness couldn't be read out of the range.
+spec fn has_no_letter(witness: Str) -> Bool {
+  any letter.write(_, _, addressee) failed _ { addressee == witness }
+}
+
 // Whether `now` is still a true record after the mails of `root` so far, if `earlier` was before
 // them.
 spec fn is_up_to_date(now: Ledger, earlier: Ledger, root: Root) -> Bool {
@@ -78,6 +84,20 @@ spec fn is_up_to_date(now: Ledger, earlier: Ledger, root: Root) -> Bool {
 
 spec fn is_listed(witness: Str, missed: [Missed]) -> Bool {
   any one in missed { one.witness == witness }
+}
+
+proof fn both_are_listed(first: [Missed], second: [Missed]) {
+  claim every witness: Text {
+    if is_listed(witness, first) or is_listed(witness, second) {
+      is_listed(witness, first + second)
+    }
+  }
+
+  prove every at, one in second { (first + second)[first.size + at] == one }
+}
+
+spec fn has_mail(witness: Str, outbox: [Outgoing]) -> Bool {
+  any outgoing in outbox { outgoing.witness == witness }
 }
 
 // Each witness gets a mail of their own, so one who fails doesn't hold up the others.
@@ -114,7 +134,10 @@ pub fn mail_root(log: HeldStore, setup: Config, relay: mail.Relay) -> List<Misse
   // Nobody goes without because of what happened to another witness's mail.
   claim if succeeds {
     last Ledger.load returned earlier and every witness in setup.witnesses {
-      not earlier.is_due(witness, root) or was_offered(witness) or is_relay_unusable()
+      not earlier.is_due(witness, root)
+        or was_offered(witness)
+        or has_no_letter(witness)
+        or is_relay_unusable()
     }
   }
 
@@ -127,43 +150,78 @@ pub fn mail_root(log: HeldStore, setup: Config, relay: mail.Relay) -> List<Misse
   prove every witness in setup.witnesses { not earlier.is_due(witness, root) or due.has(witness) }
   if due.is_empty() { return [] }
 
+  // Every letter needs this proof. Without it the range may have been rolled back or replaced.
+  _ = prover.prove_consistency(log.store, earlier.last_mailed())
+
   // Every letter is verified before any is recorded or sent.
-  outbox = write_all(log.store, earlier, setup, due)
+  (outbox, unwritten) = write_all(log.store, earlier, setup, due)
 
   var attempted = copy earlier
-  for at, witness in due {
-    invariant every done in 0..at { attempted.may_hold(due[done]).has(root) }
+  for at, outgoing in outbox {
+    invariant every done in 0..at { attempted.may_hold(outbox[done].witness).has(root) }
     invariant is_up_to_date(attempted, earlier, root)
 
-    attempted.record_attempt(witness, log.store.root)
+    attempted.record_attempt(outgoing.witness, log.store.root)
   }
 
   attempted.save(log.turn)
 
   var settled = copy earlier
-  missed = send_all(outbox, log.store.root, relay, edit settled)
+  unsent = send_all(outbox, log.store.root, relay, edit settled)
   settled.save(log.turn)
+  proof both_are_listed(unwritten, unsent)
+  missed = unwritten + unsent
+  prove every witness in due { was_accepted(witness) or is_listed(witness, missed) }
+  prove every witness in due {
+    was_offered(witness) or has_no_letter(witness) or is_relay_unusable()
+  }
+
   missed
 }
 
-fn write_all(log: Store, mailed: Ledger, setup: Config, witnesses: [Address]) -> List<Outgoing> {
+// The mail for each witness whose proofs can be read, and the witnesses who are left.
+fn write_all(
+  log: Store,
+  mailed: Ledger,
+  setup: Config,
+  witnesses: [Address],
+) -> (List<Outgoing>, List<Missed>) fails Rejection {
   claim if succeeds {
-    result.size == witnesses.size and every at, outgoing in result {
-      outgoing.witness == witnesses[at] and follows_record(outgoing.message, mailed, log.root)
+    every outgoing in result.0 {
+      follows_record(outgoing.message, mailed, log.root)
+        and any witness in witnesses { witness == outgoing.witness }
+    }
+  }
+
+  claim if succeeds {
+    every witness in witnesses {
+      has_mail(witness, result.0) or (has_no_letter(witness) and is_listed(witness, result.1))
     }
   }
 
   subject = "{setup.name}: root for {log.root.count.with_noun("entry", "entries")}"
-  var outbox = List<Outgoing>()
-  for done, witness in witnesses {
-    invariant outbox.size == done
+  var outbox = List<Outgoing>(), missed = List<Missed>()
+  for at, witness in witnesses {
+    invariant every done in 0..at {
+      has_mail(witnesses[done], outbox)
+        or (has_no_letter(witnesses[done]) and is_listed(witnesses[done], missed))
+    }
 
-    text = letter.write(log, mailed, witness)
+    text = letter.write(log, mailed, witness) catch failure {
+      missed.push(match failure {
+        Damaged(e) => Missed { witness, reason: "{e}", is_damage: true }
+        io.Error(e) => Missed { witness, reason: "{e}" }
+        Rejection(reason) => fail reason
+      })
+
+      continue
+    }
+
     message = smtp.Mail { sender: mailbox(setup.sender), to: [mailbox(witness)], subject, text }
     outbox.push(Outgoing { witness, message })
   }
 
-  outbox
+  (outbox, missed)
 }
 
 // Sends the mails of this root, and records in `mailed` each that was or may have been sent.
