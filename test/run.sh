@@ -24,3 +24,16 @@ expect_text err 'no complete ROOT block'
 
 expect_exit 0 "$PROGRAM" --help
 expect_text out usage
+
+# Each command that prints says so with exit code 2 if its output can't be written.
+expect_exit 0 "$PROGRAM" init -d log --from log@example.com --witness ann@example.com
+echo 'an entry' > entry
+expect_exit 3 env -u SMTP SMTP_PLAIN=127.0.0.1:1 "$PROGRAM" append -d log entry
+root=$(cat out)
+"$PROGRAM" prove-since -d log 0 > mail
+"$PROGRAM" prove-entry -d log 1 > proof
+for command in 'prove-entry -d log 1' 'prove-since -d log 0' 'root -d log' 'verify --first mail' \
+    "verify-entry proof entry --root $root"; do
+  expect_exit 2 sh -c "\"\$PROGRAM\" $command > /dev/full"
+  expect_text err 'root-witness: "standard output": the disk is full'
+done
