@@ -105,7 +105,7 @@ fn run(command: Command) -> u8 {
     }
     :append(entries, options) => return append(options.dir.path(), entries?.path())
     :mail(options) => return mail_again(options.dir.path())
-    :root(options) => Console.print("{Store.open(options.dir.path()).root}")
+    :root(options) => io.write_stdout("{Store.open(options.dir.path()).root}\n")
     :prove_entry(number, options) => {
       log = Store.open(options.dir.path())
       io.write_stdout(prover.prove_inclusion(log, number, options.at else log.root.count).to_text())
@@ -118,13 +118,13 @@ fn run(command: Command) -> u8 {
     }
     :verify(message, options) => {
       text = read_input(message?.path()).utf8_lossy()
-      Console.print("{messages.check_announcement(text, options.previous)}")
+      io.write_stdout("{messages.check_announcement(text, options.previous)}\n")
     }
     :verify_entry(proof_file, entry_file, options) => {
       text = io.read(proof_file.path()).utf8_lossy()
       line = read_input(entry_file?.path())
       number = messages.check_inclusion(text, line.strip_suffix("\n") else line, options.root)
-      Console.print("entry {number} of {options.root}")
+      io.write_stdout("entry {number} of {options.root}\n")
     }
   }
 
