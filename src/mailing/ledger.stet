@@ -37,6 +37,9 @@ pub fn Ledger.save(self, turn: Turn) fails io.Error {
     }
   }
 
+  claim before io.save(path) { path == file_in(turn.dir) }
+  claim never uses files except [io.save]
+
   turn.save(ledger_file, self)
 }
 

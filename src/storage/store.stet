@@ -48,10 +48,12 @@ pub fn Store.open(dir: Path) -> Store fails io.Error | Damaged {
       and after folder.load<Head> returned _ { io.sync(dir) returned _ }
   }
 
+  claim before io.open(path) { path == nodes_in(dir) }
+
   root = folder.load<Head>(dir, head_file).root
   io.sync(dir)  // A run may have died just after replacing the head.
 
-  nodes = io.open("{dir}/{nodes_file}")
+  nodes = io.open(nodes_in(dir))
   range = read_range(nodes, root.count)
   if range.root() != root {
     fail damaged("its peaks don't match the root in {head_file}")
@@ -67,6 +69,8 @@ pub fn HeldStore.open(dir: Path) -> HeldStore fails io.Error | Damaged {
   turn = folder.take_turn(dir)
   HeldStore { turn, store: Store.open(dir) }
 }
+
+fn nodes_in(dir: Path) -> Path { "{dir}/{nodes_file}" }
 
 pub fn damaged(problem: Str) -> Damaged { Damaged { file: nodes_file, problem } }
 
@@ -191,6 +195,18 @@ pub fn HeldStore.append(take self, edit input: io.Reader) -> HeldStore fails io.
   spec earlier = old @store.range
   spec start = committed_size(earlier.count)
 
+  // It changes only the range's file and the head, and only by the calls that are limited below.
+  claim before io.open_to_write(path) { path == nodes_in(old @turn.dir) }
+  claim before Turn.save(_, name) { name == head_file }
+  claim never uses files except [
+    files.read,
+    io.open_to_write,
+    io.File.resize,
+    io.File.write_at,
+    io.File.sync,
+    Turn.save,
+  ]
+
   // No committed node is written over or cut off, and the count never goes down.
   claim before io.File.write_at(_, at, _) { at >= start }
   claim before io.File.resize(_, size) { size == start and io.File.write_at never called }
@@ -230,7 +246,7 @@ pub fn HeldStore.append(take self, edit input: io.Reader) -> HeldStore fails io.
   }
 
   var range = @store.range, end = committed_size(range.count), nodes = List<Hash>()
-  file = io.open_to_write("{@turn.dir}/{nodes_file}", create: false)
+  file = io.open_to_write(nodes_in(@turn.dir), create: false)
   file.resize(end)  // A run that failed may have left nodes that it never committed.
 
   spec var written = node_count(range.count)
