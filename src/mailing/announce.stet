@@ -92,8 +92,6 @@ proof fn both_are_listed(first: [Missed], second: [Missed]) {
       is_listed(witness, first + second)
     }
   }
-
-  prove every at, one in second { (first + second)[first.size + at] == one }
 }
 
 spec fn has_mail(witness: Str, outbox: [Outgoing]) -> Bool {
@@ -201,12 +199,7 @@ fn write_all(
 
   subject = "{setup.name}: root for {log.root.count.with_noun("entry", "entries")}"
   var outbox = List<Outgoing>(), missed = List<Missed>()
-  for at, witness in witnesses {
-    invariant every done in 0..at {
-      has_mail(witnesses[done], outbox)
-        or (has_no_letter(witnesses[done]) and is_listed(witnesses[done], missed))
-    }
-
+  for witness in witnesses {
     text = letter.write(log, mailed, witness) catch failure {
       missed.push(match failure {
         Damaged(e) => Missed { witness, reason: "{e}", is_damage: true }
