@@ -1,11 +1,8 @@
 # Notes
 
 ## Open questions about the spec
-- **What is "the last root mailed" once a mail has failed?** Witnesses may then hold different roots. The tool follows every reading at once: a mail has a proof from the last root mailed to anyone, from the last one that the relay took for this witness, and from each later one that may have reached them. Usually those are all the same root, and there's one proof. But there's no limit: each root whose fate is unknown adds about 2 KB until the relay takes a mail for that witness, and once the mail is too large for the relay, it never will. A limit would leave some witnesses needing `prove-since`.
-- **Should the tool keep the entries' text?** It keeps only their hashes, since the operator already has the audit log. Whoever checks an inclusion proof supplies the entry.
-- **Should a mail be signed?** The spec doesn't ask for it, so it isn't. A proof shows that one root extends another, and not who sent it.
-- **Should `append` be safe to repeat?** It isn't. A kill, or a disk error as it commits (exit code 2), may leave the entries stored, and a script that tries again then stores them twice, for good. An option that gives the count to append at would prevent that.
-- **Should `prove-since` stop at the last root mailed?** It goes to the latest root, even one whose mail failed. A witness who keeps that root has to ask again if more is appended before it's mailed. Stopping earlier would avoid that, but they couldn't catch up while the relay is down.
+- **Should `sync` guard against a wrong `--start`?** An N of the count plus one leaves nothing to compare, so any file is stored, even one whose lines are stored already. A rotation needs just that N, so it's allowed. Rule 7 therefore relies on each file always being given the same N.
+- **Should `check` notice a range that was rolled back?** The ticket has it compare only the file and the stored hashes, so it doesn't read the record of mail. It reports the lost entries as waiting, and `sync` then refuses to store them.
 
 ## Rules that must always hold
 1. The peaks are exactly the set bits of the entry count, and get strictly lower from left to right.
@@ -14,15 +11,25 @@
 4. A root is never mailed for fewer entries than the last one that was mailed.
 5. The verifier accepts an honest log's proofs, and rejects those of a log whose history was rewritten.
 6. A crash, a full disk or a failed mail never loses entries that were reported as saved, and never leaves a witness with a root that the next mail has no proof from.
+7. However often `sync` is repeated, killed or run simultaneously on a growing log, no line is stored twice, skipped or half written.
+8. None of `check`, `sync`, `repair` and `verify-log` accepts a file in which a line that it should compare was changed or is missing.
+9. After `repair`, the root is as before, and every proof is what it would have been without the damage.
 
 ## Other rules
-- An entry is a line's exact bytes without its LF. A blank line is an entry, a CR is part of one, and so is a last line with no LF. So entry numbers match the audit log's line numbers.
+- An entry is a line's exact bytes without its LF. A blank line is an entry, and a CR is part of one. `append` also stores a last line with no LF. So entry numbers match the audit log's line numbers.
 - A run that adds nothing mails only the witnesses who are still due the root. The empty log's root is never mailed, and a witness's first mail has a proof from it.
 - A root counts as mailed once the relay takes it. If it isn't known whether the relay did, the root is sent again, so a witness may get it twice. `verify` accepts a repeat.
+- After a failed mail, witnesses may hold different roots. So a mail has a proof from the last root mailed to anyone, from the last one that the relay took for this witness, and from each later one that may have reached them. There's no limit: each root whose fate is unknown adds about 2 KB, until the relay takes a mail for that witness.
+- `prove-since` goes to the latest root, even one whose mail failed.
 - A witness who missed some roots gets only the latest. One who is refused doesn't hold up the others, and is tried again on every run. The others are only given up on if the relay fails before it's told who a mail is for.
 - A witness is known by the exact spelling of their address, so `ann@example.org` and `ann@Example.org` are two, and each gets a mail.
 - `verify` rejects a text with two blocks, or with any invalid proof, even one that this witness doesn't need.
-- `append` stores nothing if the relay's setting or witnesses.json is wrong, or if the range doesn't extend the last root mailed. A mistake in witnesses.json counts as damage, with exit code 1.
-- `append` and `mail` take turns, and a turn includes reading the input and mailing. Other commands on a log don't wait for them, apart from `init`.
+- `append` and `sync` store nothing if the relay's setting or witnesses.json is wrong, or if the range doesn't extend the last root mailed. A mistake in witnesses.json counts as damage, with exit code 1.
+- `append`, `sync`, `repair` and `mail` take turns, and a turn includes reading the input and mailing. Other commands on a log don't wait for them, apart from `init`.
 - `init` changes nothing if one of the log's files is already there with other contents.
-- Damage to a node below a peak is only noticed when a proof needs that node. If that's the proof from the last root mailed, nobody is mailed. Otherwise only the witnesses who need it go without: they're named, `append` exits with 3, and `mail` with 1.
+- Apart from `check`, commands only notice damage to a node below a peak when a proof needs that node. If that's the proof from the last root mailed, nobody is mailed. Otherwise only the witnesses who need it go without: they're named, `append` and `sync` exit with 3, and `mail` with 1.
+- `check`, `sync` and `repair` read the latest root first, and then the file as far as it goes at that moment. So a run that waited for its turn doesn't miss lines that another stored meanwhile. Text that's piped in may be older than that, and then its last entries are reported as missing.
+- Lines are accepted by the root that they give, so changing a stored hash to suit a changed line doesn't hide it. A line is only named as differing if the stored hashes prove that the root has another entry there. Otherwise the range is reported as damaged.
+- `sync` with a `--start` above 1 needs the hashes that cover the earlier entries, and reports damage if one of those is wrong.
+- `check` counts a missing range.mmr as damage, with exit code 1. For the other commands but `repair`, it's a file that can't be read, with 2. Hashes past the latest root, which a killed run may leave, aren't damage.
+- `repair` needs head.json and mailed.json, but not witnesses.json. It writes a whole new range.mmr beside the old one, so it needs room for both.
