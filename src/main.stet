@@ -8,6 +8,7 @@ import mailing/config { Address, Config, Witnesses }
 import mailing/ledger { Ledger }
 import mailing/relay
 import range/peaks { Count, Root }
+import storage/audit_log { Mismatch }
 import storage/folder { Damaged }
 import storage/prover { TooFew }
 import storage/store { HeldStore, Store }
@@ -23,7 +24,8 @@ type Command =
   | prove_since(count: Count, Folder)             // print a consistency proof from an earlier root
   | verify(message: cli.File?, Verify)            // check a mail, and print the root to keep
   // check an entry's inclusion proof
-  | verify_entry(proof_file: cli.File, entry_file: cli.File?, VerifyEntry)
+  | verify_entry(proof_file: cli.File, entry_file: cli.File?, HeldRoot)
+  | verify_log(file: cli.File?, HeldRoot)  // check a copy of the audit log against a root
 
 data Folder {
   dir: cli.File,  // the log's folder
@@ -48,7 +50,7 @@ data Verify {
   first: Bool,      // you hold no root yet, so take this one on trust
 } where first == (previous is none), "give either --previous or --first"
 
-data VerifyEntry {
+data HeldRoot {
   root: Root,  // a root that you hold
 }
 
@@ -61,7 +63,7 @@ Init is cli.Cli {
 
 ProveEntry is cli.Cli { dir as "-d --dir DIR", at as "--at COUNT" }
 Verify is cli.Cli { previous as "--previous COUNT:HASH" }
-VerifyEntry is cli.Cli { root as "--root COUNT:HASH" }
+HeldRoot is cli.Cli { root as "--root COUNT:HASH" }
 
 const exit_rejected: u8 = 1
 const exit_trouble: u8 = 2
@@ -87,6 +89,7 @@ fn main() -> u8 {
   run(command) catch failure {
     match failure {
       Rejection(reason) => report(exit_rejected, "rejected: {reason}")
+      Mismatch(e) => report(exit_rejected, "{e}")
       Damaged(e) => report(exit_rejected, "{e}")
       store.Full(_) => report(exit_rejected, "the log has no room for another entry")
       TooFew(e) => report(exit_trouble, "there's no entry {e.wanted} under the root for {e.count}")
@@ -125,6 +128,11 @@ fn run(command: Command) -> u8 {
       line = read_input(entry_file?.path())
       number = messages.check_inclusion(text, line.strip_suffix("\n") else line, options.root)
       io.write_stdout("entry {number} of {options.root}\n")
+    }
+    :verify_log(file, options) => {
+      var input = io.reader_or_stdin(file?.path())
+      audit_log.verify(edit input, options.root)
+      io.write_stdout("matches {options.root}\n")
     }
   }
 

@@ -606,3 +606,47 @@ test "whichever node is damaged, just those whose proofs verify are mailed" (
     expect outcome.exit_code == if has_proofs.has(false) { 1 } else { 0 }
   })
 }
+
+// The ticket's example of an audit log, with two of its roots. Its last line is half written.
+const payroll =
+  "ann signed in\nann paid bob\n\nbob signed in\nbob paid cy\ncy signed in\ncy paid ann\ncy sig"
+
+const payroll_at_3 = "3:f37e9a795694da98ba2abec952c6018fbbf2b0354e4cc941ca4a8b3b16b03955"
+const payroll_at_5 = "5:2ee93109a58cba0ed1314857e6d6074e06cdfeb951e4e46f182b445f77b584ed"
+
+fn not_beginning_with(root: Root) -> CommandResult {
+  failed(1, "the file doesn't begin with the entries of the root {root}")
+}
+
+test "verify-log goes by the first lines of a copy, and needs no folder or relay" with scenarios {
+  with_tool(() => {
+    write_file("copy.log", payroll)
+    for root in [payroll_at_3, payroll_at_5, "{root_at(0)}"] {
+      expect run_command("SMTP= verify-log --root {root} copy.log")
+        == CommandResult { stdout: "matches {root}\n" }
+    }
+
+    expect run_command("verify-log --root {root_at(3)}", input: lines(0, 3).trim())
+      == CommandResult { stdout: "matches {root_at(3)}\n" }
+    expect run_command("verify-log --root {root_at(3)} lost.log").exit_code == 2
+  })
+}
+
+test "verify-log rejects a copy with a changed or missing line" with scenarios {
+  with_tool(() => {
+    command = "verify-log --root {root_at(5)}"
+    for number in 1..=5 {
+      for changed in ["", "\n", "entry {number}\r\n", "extra\nentry {number}\n", "other\n"] {
+        expect run_command(command, input: lines(0, number - 1) + changed + lines(number, 7))
+          == not_beginning_with(root_at(5))
+      }
+
+      expect run_command(command, input: lines(0, number - 1))
+        == failed(1, "entry {number} (line {number}) is missing")
+    }
+
+    expect run_command(command, input: lines(0, 4) + "entry") == not_beginning_with(root_at(5))
+    forged = Root { ..root_at(5), count: 0 }
+    expect run_command("verify-log --root {forged}") == not_beginning_with(forged)
+  })
+}
