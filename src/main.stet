@@ -9,6 +9,7 @@ import mailing/ledger { Ledger }
 import mailing/relay
 import range/peaks { Count, Root }
 import storage/audit_log { Mismatch }
+import storage/comparison { LateStart }
 import storage/folder { Damaged }
 import storage/prover { TooFew }
 import storage/store { HeldStore, Store }
@@ -18,6 +19,7 @@ import verifier/messages { Announcement, Rejection }
 type Command =
   | init(Init)                                    // start a log
   | append(entries: cli.File?, Folder)            // append each line as an entry, and mail the root
+  | check(file: cli.File?, Compare)               // compare the audit log with the stored entries
   | mail(Folder)                                  // mail the latest root to those who lack it
   | root(Folder)                                  // print the latest root
   | prove_entry(number: EntryNumber, ProveEntry)  // print an entry's inclusion proof
@@ -40,6 +42,11 @@ data Init {
 
 type EntryNumber = Count where it >= 1, "must be at least 1"
 
+data Compare {
+  dir: cli.File,           // the log's folder
+  start: EntryNumber = 1,  // the entry that the file's first line is
+}
+
 data ProveEntry {
   dir: cli.File,  // the log's folder
   at: Count?,     // use the root for this many entries, and not the latest
@@ -61,6 +68,7 @@ Init is cli.Cli {
   dir as "-d --dir DIR", sender as "--from ADDRESS", witnesses as "--witness ADDRESS"
 }
 
+Compare is cli.Cli { dir as "-d --dir DIR", start as "--start N" }
 ProveEntry is cli.Cli { dir as "-d --dir DIR", at as "--at COUNT" }
 Verify is cli.Cli { previous as "--previous COUNT:HASH" }
 HeldRoot is cli.Cli { root as "--root COUNT:HASH" }
@@ -93,6 +101,8 @@ fn main() -> u8 {
       Damaged(e) => report(exit_rejected, "{e}")
       store.Full(_) => report(exit_rejected, "the log has no room for another entry")
       TooFew(e) => report(exit_trouble, "there's no entry {e.wanted} under the root for {e.count}")
+      LateStart(e) =>
+        report(exit_trouble, "--start is {e.start}, but the next entry is {e.count + 1}")
       settings.Invalid(e) => report(exit_trouble, "{e}")
       error.Error(e) => report(exit_trouble, "{e}")
       io.Error(e) => report(exit_trouble, "{e}")
@@ -107,6 +117,7 @@ fn run(command: Command) -> u8 {
       folder.create(options.dir.path(), [setup.new_file(), ledger.new_file()] + store.new_files())
     }
     :append(entries, options) => return append(options.dir.path(), entries?.path())
+    :check(file, options) => check(options.dir.path(), options.start, file?.path())
     :mail(options) => return mail_again(options.dir.path())
     :root(options) => io.write_stdout("{Store.open(options.dir.path()).root}\n")
     :prove_entry(number, options) => {
@@ -161,6 +172,14 @@ fn append(dir: Path, entries: Path?) -> u8 {
 
   report_missed(missed)
   if missed.is_empty() { exit_code } else { exit_unfinished }
+}
+
+fn check(dir: Path, start: EntryNumber, file: Path?) {
+  // A reader stops at the size that its file first had, so it mustn't be older than the root.
+  log = Store.open(dir)
+  var input = io.reader_or_stdin(file)
+  comparison.compare(log, start, edit input)
+  io.write_stdout("matches {log.root}, {audit_log.count_lines(edit input)} waiting\n")
 }
 
 fn mail_again(dir: Path) -> u8 {

@@ -650,3 +650,88 @@ test "verify-log rejects a copy with a changed or missing line" with scenarios {
     expect run_command("verify-log --root {forged}") == not_beginning_with(forged)
   })
 }
+
+fn matching(count: Int, waiting: Int) -> CommandResult {
+  CommandResult { stdout: "matches {root_at(count)}, {waiting} waiting\n" }
+}
+
+test "check gives the ticket's answers" with scenarios {
+  with_log(() => {
+    write_file("audit.log", payroll)
+    expect run_command("append -d log", input: payroll.cut_text("cy signed in").0).exit_code == 0
+    expect run_command("SMTP= check -d log audit.log")
+      == CommandResult { stdout: "matches {payroll_at_5}, 2 waiting\n" }
+    expect run_command(
+      "check -d log",
+      input: "ann signed in\nann paid eve\n\nbob signed in\nbob paid eve\n",
+    ) == failed(1, "entry 2 (line 2) differs")
+    expect run_command("check -d log --start 4", input: "bob signed in\n")
+      == failed(1, "entry 5 (line 2) is missing")
+    expect run_command("check -d log --start 4", input: "bob signed in\nbob paid cy")
+      == CommandResult { stdout: "matches {payroll_at_5}, 0 waiting\n" }
+    expect run_command("check -d log --start 7", input: "cy paid ann\n")
+      == failed(2, "--start is 7, but the next entry is 6")
+    expect run_command("check -d log --start 0", input: payroll).exit_code == 2
+  })
+}
+
+// What the ticket has `check` answer, for a log of the first `count` numbered entries.
+fn plain_check(count: Int, start: Int, text: Str) -> CommandResult {
+  var file_lines = text.split('\n').list()
+  complete = file_lines.size - 1
+  if file_lines[complete].is_empty() { _ = file_lines.pop() }
+  for at, entry in numbered_entries(count)[start - 1..] {
+    place = "entry {start + at} (line {at + 1})"
+    line = file_lines.get(at) else return failed(1, "{place} is missing")
+    if line != entry { return failed(1, "{place} differs") }
+  }
+
+  matching(count, max(complete - (count - start + 1), 0))
+}
+
+type Edit = changed | removed | repeated | blanked | given_cr
+
+// A file of the numbered entries from `start` to `end`, with these edits, and then cut short.
+fn edited_file(start: Int, end: Int, edits: [(u8, Edit)], cut: Int) -> Text {
+  var file_lines = copy numbered_entries(end)[start - 1..]
+  for (position, change) in edits {
+    if file_lines.is_empty() { break }
+    at = Int(position) % file_lines.size
+    match change {
+      :changed => file_lines[at] = "other"
+      :removed => _ = file_lines.remove(at)
+      :repeated => file_lines.insert(at, copy file_lines[at])
+      :blanked => file_lines[at] = ""
+      :given_cr => file_lines[at].add("\r")
+    }
+  }
+
+  text = file_lines.map(line => "{line}\n").join("")
+  text.first_bytes(max(text.size - cut, 0))
+}
+
+type FewEdits = List<(u8, Edit)> where it.size <= 2
+
+test "check agrees with a plain comparison" (sizes: [u8; 4], edits: FewEdits) with scenarios {
+  count = Int(sizes[0]) % 20
+  start = 1 + Int(sizes[1]) % (count + 1)
+  text = edited_file(start, count + Int(sizes[2]) % 4, edits, Int(sizes[3]) % 12)
+  with_log(() => {
+    grow(0, count)
+    expect run_command("check -d log --start {start}", input: text)
+      == plain_check(count, start, text)
+  })
+}
+
+test "check doesn't wait for a run that has its turn, or count that run's lines" with scenarios {
+  with_log(() => {
+    grow(0, 3)
+    process = start_command("append -d log")
+    process.type_text(lines(3, 5))
+    expect process.wait_for_exit(1s) is none
+    expect run_command("check -d log", input: lines(0, 5)) == matching(3, 2)
+
+    process.close_input()
+    expect process.wait_for_exit(1m) == 0
+  })
+}

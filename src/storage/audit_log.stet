@@ -9,7 +9,7 @@ import range/peaks { Count, Range, Root, Subtree }
 pub data Place { entry: Count, line: Count }
 
 // The file doesn't have the entries that it should.
-pub type Mismatch = missing(Place) | other_root(expected: Root)
+pub type Mismatch = differs(Place) | missing(Place) | other_root(expected: Root)
 
 pub Place is Shown {
   fn text(self) -> Text { "entry {@entry} (line {@line})" }
@@ -18,15 +18,34 @@ pub Place is Shown {
 pub Mismatch is Shown {
   fn text(self) -> Text {
     match self {
+      :differs(place) => "{place} differs"
       :missing(place) => "{place} is missing"
       :other_root(root) => "the file doesn't begin with the entries of the root {root}"
     }
   }
 }
 
+// What to make of a last line that has no LF, and so may be half written.
+pub type Unfinished = kept | ignored
+
+// The next line without its LF, or none at the end of the input.
+pub fn read_line(edit input: io.Reader, unfinished: Unfinished) -> List<u8>? fails io.Error {
+  start = input.position()
+  line = try input.read_until('\n')
+  has_line_feed = input.position() > start + line.size
+  if has_line_feed or unfinished is :kept { line } else { none }
+}
+
+// How many complete lines are left.
+pub fn count_lines(edit input: io.Reader) -> Int fails io.Error {
+  var count = 0
+  while read_line(edit input, :ignored) is not none { count += 1 }
+  count
+}
+
 // The leaf of the next line, which has to be there. It needn't end with an LF.
 pub fn read_leaf(edit input: io.Reader, place: Place) -> Hash fails io.Error | Mismatch {
-  leaf_hash(input.read_until('\n') else fail Mismatch.missing(place))
+  leaf_hash(read_line(edit input, :kept) else fail Mismatch.missing(place))
 }
 
 // Fails unless the first lines give this root.

@@ -165,6 +165,21 @@ fn read_node(nodes: io.File, span: Span) -> Hash {
   Hash.from_bytes(bytes) else panic("read_exact gives the size that was asked for")
 }
 
+// Reads many of the committed nodes quickly, if they're asked for in order.
+pub type NodeReader { input: io.Reader }
+
+pub fn Store.node_reader(self) -> NodeReader {
+  NodeReader { input: @nodes.reader(max_bytes: committed_size(@root.count)) }
+}
+
+pub fn NodeReader.read(edit self, position: Int) -> Hash fails io.Error | Damaged {
+  if not @input.seek(position * hash_size) or @input.fill(hash_size) < hash_size {
+    fail damaged("it has been cut short")
+  }
+
+  Hash.from_bytes(@input.buffered()[..hash_size]) else panic("that is the size of a hash")
+}
+
 fn committed_size(count: Count) -> Int { node_count(count) * hash_size }
 
 // The contents of the file for the first `count` of these leaves.
