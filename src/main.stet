@@ -176,7 +176,7 @@ fn append(dir: Path, entries: Path?) -> u8 {
 
 fn check(dir: Path, start: EntryNumber, file: Path?) {
   // A reader stops at the size that its file first had, so it mustn't be older than the root.
-  log = Store.open(dir)
+  log = Store.open_checked(dir)
   var input = io.reader_or_stdin(file)
   comparison.compare(log, start, edit input)
   io.write_stdout("matches {log.root}, {audit_log.count_lines(edit input)} waiting\n")

@@ -5,6 +5,8 @@ import server/scenarios {
   read_file_bytes, remove_file, run_command, write_file,
 }
 import tasks
+import range/hashing { leaf_hash }
+import range/layout { node_count }
 import verifier/messages { Inclusion }
 import verifier/samples { consistency_of, inclusion_of, numbered_entries, root_of }
 
@@ -733,5 +735,69 @@ test "check doesn't wait for a run that has its turn, or count that run's lines"
 
     process.close_input()
     expect process.wait_for_exit(1m) == 0
+  })
+}
+
+fn is_damage(outcome: CommandResult) -> Bool {
+  outcome.exit_code == 1
+    and outcome.stdout.is_empty()
+    and outcome.stderr.starts_with("root-witness: range.mmr is damaged: ")
+}
+
+test "check reports any damaged node, wherever it starts, and blames no line" with scenarios {
+  with_log(() => {
+    grow(0, 11)
+    for position in 0..node_count(11) {
+      flip_node(position)
+      for start in [1, 6, 12] {
+        expect is_damage(run_command("check -d log --start {start}", input: lines(start - 1, 12)))
+      }
+
+      flip_node(position)
+    }
+
+    flip_node(9)
+    expect run_command("check -d log", input: lines(0, 11))
+      == failed(1, "range.mmr is damaged: the hashes of entries 5 to 6 don't agree")
+  })
+}
+
+test "to check, a short or missing range is damage, but a missing log isn't" with scenarios {
+  with_log(() => {
+    grow(0, 3)
+    write_file("log/range.mmr", stored_nodes()[..100])
+    expect run_command("check -d log", input: lines(0, 3))
+      == failed(1, "range.mmr is damaged: it has been cut short")
+
+    remove_file("log/range.mmr")
+    expect run_command("check -d log", input: lines(0, 3))
+      == failed(1, "range.mmr is damaged: it's missing")
+    expect run_command("check -d lost", input: lines(0, 3))
+      == failed(2, `"lost/head.json": no such file or folder`)
+  })
+}
+
+// Makes a stored leaf that of another line, as someone would who wants to hide an edit.
+fn forge_leaf(number: Int, line: Str) {
+  var nodes = stored_nodes()
+  for at, byte in leaf_hash(line).bytes { nodes[node_count(number - 1) * 32 + at] = byte }
+  write_file("log/range.mmr", nodes)
+}
+
+test "check isn't fooled by a leaf that was changed to suit a changed line" with scenarios {
+  with_log(() => {
+    grow(0, 6)
+    forge_leaf(2, "forged")
+    expect is_damage(run_command("check -d log", input: lines(0, 1) + "forged\n" + lines(2, 6)))
+  })
+}
+
+test "nodes that were never committed aren't damage, even as an append cuts them" with scenarios {
+  with_log(() => {
+    grow(0, 3)
+    write_file("log/range.mmr", stored_nodes() + List.filled(500, u8(7)))
+    write_file("audit.log", lines(0, 5))
+    expect run_command("check -d log audit.log") == matching(3, 2)
+    check_concurrent("check -d log audit.log", "append -d log", second_input: lines(3, 5))
   })
 }

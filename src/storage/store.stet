@@ -62,6 +62,38 @@ pub fn Store.open(dir: Path) -> Store fails io.Error | Damaged {
   Store { nodes, root, range }
 }
 
+// Like `open`, but also fails unless every committed node is right. To lose them all is damage too.
+pub fn Store.open_checked(dir: Path) -> Store fails io.Error | Damaged {
+  log = Store.open(dir) catch io.Error(e) {
+    if e.reason is :missing and e.path == nodes_in(dir).display() { fail damaged("it's missing") }
+    fail e
+  }
+
+  log.check_nodes()
+  log
+}
+
+// Appends the stored leaves afresh, which has to give each stored parent, and then the root.
+fn Store.check_nodes(self) fails io.Error | Damaged {
+  var stored = @node_reader(), range = Range.new(), nodes = List<Hash>()
+  while range.count < @root.count {
+    first = node_count(range.count)
+    range.append(Subtree { height: 0, hash: stored.read(first) }, edit nodes)
+    for height in 1..nodes.size {
+      if stored.read(first + height) != nodes[height] {
+        lowest = range.count - (1 << height) + 1
+        fail damaged("the hashes of entries {lowest} to {range.count} don't agree")
+      }
+    }
+
+    nodes.clear()
+  }
+
+  if range.root() != @root {
+    fail damaged("its leaves don't give the root in {head_file}")
+  }
+}
+
 // Waits for the folder's turn.
 pub fn HeldStore.open(dir: Path) -> HeldStore fails io.Error | Damaged {
   claim before Store.open(opened) { opened == dir and folder.take_turn(dir) returned _ }
