@@ -8,6 +8,7 @@ import mailing/config { Address, Config, Witnesses }
 import mailing/ledger { Ledger }
 import mailing/relay
 import range/peaks { Count, Root }
+import server/mail
 import storage/audit_log { Mismatch }
 import storage/comparison { LateStart }
 import storage/folder { Damaged }
@@ -18,6 +19,7 @@ import verifier/messages { Announcement, Rejection }
 // Keeps an audit log's Merkle mountain range, and mails each new root to witnesses.
 type Command =
   | init(Init)                                    // start a log
+  | sync(file: cli.File?, Compare)                // store the audit log's new lines, and mail
   | append(entries: cli.File?, Folder)            // append each line as an entry, and mail the root
   | check(file: cli.File?, Compare)               // compare the audit log with the stored entries
   | mail(Folder)                                  // mail the latest root to those who lack it
@@ -116,6 +118,7 @@ fn run(command: Command) -> u8 {
       setup = Config { name: options.name, sender: options.sender, witnesses: options.witnesses }
       folder.create(options.dir.path(), [setup.new_file(), ledger.new_file()] + store.new_files())
     }
+    :sync(file, options) => return sync(options.dir.path(), options.start, file?.path())
     :append(entries, options) => return append(options.dir.path(), entries?.path())
     :check(file, options) => check(options.dir.path(), options.start, file?.path())
     :mail(options) => return mail_again(options.dir.path())
@@ -150,17 +153,36 @@ fn run(command: Command) -> u8 {
   0
 }
 
+fn sync(dir: Path, start: EntryNumber, file: Path?) -> u8 {
+  through = relay.from_environment()
+  (opened, setup) = open_to_append(dir)
+
+  // A reader stops at the size that its file first had. One from before the turn could lack lines
+  // that another run has stored meanwhile.
+  var input = io.reader_or_stdin(file)
+  comparison.compare(opened.store, start, edit input)
+  publish(opened.append(edit input, :ignored), setup, through)
+}
+
 fn append(dir: Path, entries: Path?) -> u8 {
   through = relay.from_environment()
   var input = io.reader_or_stdin(entries)
+  (opened, setup) = open_to_append(dir)
+  publish(opened.append(edit input, :kept), setup, through)
+}
+
+fn open_to_append(dir: Path) -> (HeldStore, Config) {
   opened = HeldStore.open(dir)
   setup = Config.load(dir)
 
   // If the range was restored from an older copy, appending would fork its history.
   _ = prover.prove_consistency(opened.store, Ledger.load(opened.turn).last_mailed())
-  log = opened.append(edit input)
+  (opened, setup)
+}
 
-  // From here on, no failure may look like one that calls for appending the entries again.
+// Prints and mails the root after an append. No failure here may look like one that calls for
+// appending the entries again.
+fn publish(log: HeldStore, setup: Config, through: mail.Relay) -> u8 {
   var exit_code: u8 = 0
   io.write_stdout("{log.store.root}\n") catch e {
     exit_code = report(exit_unfinished, "the entries are stored, but printing the root failed: {e}")
@@ -175,7 +197,7 @@ fn append(dir: Path, entries: Path?) -> u8 {
 }
 
 fn check(dir: Path, start: EntryNumber, file: Path?) {
-  // A reader stops at the size that its file first had, so it mustn't be older than the root.
+  // As in `sync`, the reader mustn't be older than the root.
   log = Store.open_checked(dir)
   var input = io.reader_or_stdin(file)
   comparison.compare(log, start, edit input)

@@ -307,7 +307,7 @@ test "nothing is stored unless there's one real relay" with scenarios {
       "SMTP= SMTP_PLAIN=example.com:25",
       "SMTP_LOGIN=ann",
     )
-    expect run_command("{setting} append -d log", input: "x\n").exit_code == 2
+    expect run_command("{setting} {each("append", "sync")} -d log", input: "x\n").exit_code == 2
     expect run_command("root -d log") == printed(root_at(0))
   })
 }
@@ -444,8 +444,10 @@ test "a range that was rolled back is neither mailed nor appended to" with scena
     set_witnesses(["new"])
 
     since = checkpoint()
-    expect run_command(each("mail -d log", "append -d log"), input: lines(3, 9))
-      == failed(1, "range.mmr is damaged: it has 3 entries, but it has had 5")
+    expect run_command(
+      each("mail -d log", "append -d log", "sync -d log --start 4"),
+      input: lines(3, 9),
+    ) == failed(1, "range.mmr is damaged: it has 3 entries, but it has had 5")
     expect since.outgoing_calls("MAIL").is_empty() and stored_nodes() == nodes
   })
 }
@@ -460,7 +462,7 @@ test "a range that was replaced by a longer one isn't mailed" with scenarios {
     }
 
     since = checkpoint()
-    expect run_command(each("mail -d log", "append -d log"), input: "x\n")
+    expect run_command(each("mail -d log", "append -d log", "sync -d log --start 7"), input: "x\n")
       == failed(1, "range.mmr is damaged: it doesn't extend the root {root_at(3)}")
     expect since.outgoing_calls("MAIL").is_empty()
   })
@@ -474,7 +476,7 @@ test "a mistake in the list of witnesses is named, and nothing is stored" with s
       (`"witnesses": []`, "at least one"),
     )
     write_file("log/witnesses.json", `{"name": "Log", "sender": "log@example.com", ` + wrong + "}")
-    outcome = run_command("append -d log", input: "x\n")
+    outcome = run_command(each("append -d log", "sync -d log"), input: "x\n")
     expect outcome.exit_code == 1 and outcome.stderr.contains(named)
     expect run_command("root -d log") == printed(root_at(0))
   })
@@ -712,16 +714,34 @@ fn edited_file(start: Int, end: Int, edits: [(u8, Edit)], cut: Int) -> Text {
   text.first_bytes(max(text.size - cut, 0))
 }
 
+fn log_files() -> List<List<u8>?> {
+  ["head.json", "mailed.json", "range.mmr", "witnesses.json"].map(
+    name => read_file_bytes("log/{name}")
+  )
+}
+
 type FewEdits = List<(u8, Edit)> where it.size <= 2
 
-test "check agrees with a plain comparison" (sizes: [u8; 4], edits: FewEdits) with scenarios {
+test "check and sync agree with a plain comparison" (sizes: [u8; 4], edits: FewEdits)
+    with scenarios {
   count = Int(sizes[0]) % 20
   start = 1 + Int(sizes[1]) % (count + 1)
   text = edited_file(start, count + Int(sizes[2]) % 4, edits, Int(sizes[3]) % 12)
   with_log(() => {
     grow(0, count)
-    expect run_command("check -d log --start {start}", input: text)
-      == plain_check(count, start, text)
+    expected = plain_check(count, start, text)
+    expect run_command("check -d log --start {start}", input: text) == expected
+
+    (since, earlier) = (checkpoint(), log_files())
+    outcome = run_command("sync -d log --start {start}", input: text)
+    if expected.exit_code == 0 {
+      waiting = text.split('\n').list()[..text.count("\n")].map(line => copy line)
+      added = waiting.last_items(max(waiting.size - (count - start + 1), 0))
+      expect outcome == printed(root_of(numbered_entries(count) + added))
+    } else {
+      expect outcome == expected
+      expect log_files() == earlier and since.outgoing_calls("MAIL").is_empty()
+    }
   })
 }
 
@@ -799,5 +819,143 @@ test "nodes that were never committed aren't damage, even as an append cuts them
     write_file("audit.log", lines(0, 5))
     expect run_command("check -d log audit.log") == matching(3, 2)
     check_concurrent("check -d log audit.log", "append -d log", second_input: lines(3, 5))
+  })
+}
+
+test "as a file grows byte by byte, sync stores each line once it's complete" with scenarios {
+  with_log(() => {
+    since = checkpoint()
+    text = lines(0, 3)
+    for size in 0..=text.size {
+      write_file("audit.log", text[..size])
+      expect run_command("sync -d log audit.log") == printed(root_at(text[..size].count("\n")))
+    }
+
+    for witness in ["ann", "bob"] { expect counts_kept(since, witness) == [1, 2, 3] }
+  })
+}
+
+test "sync can follow an append, and a rotation" with scenarios {
+  with_log(() => {
+    since = checkpoint()
+    expect run_command("append -d log", input: lines(0, 2).trim()) == printed(root_at(2))
+    expect run_command("sync -d log", input: lines(0, 2).trim()) == printed(root_at(2))
+    expect run_command("sync -d log", input: lines(0, 3)) == printed(root_at(3))
+    for _ in 0..2 {
+      expect run_command("sync -d log --start 4", input: lines(3, 5)) == printed(root_at(5))
+    }
+
+    grow(5, 6)
+    expect run_command("sync -d log --start 4", input: lines(3, 8)) == printed(root_at(8))
+    expect run_command("sync -d log --start 10", input: lines(9, 11))
+      == failed(2, "--start is 10, but the next entry is 9")
+    expect run_command("sync -d log", input: lines(3, 9)) == failed(1, "entry 1 (line 1) differs")
+    expect counts_kept(since, "ann") == [2, 3, 5, 6, 8]
+  })
+}
+
+test "with no line waiting, sync still mails those who are due the root" with scenarios {
+  with_log(() => {
+    since = checkpoint()
+    set_peer("smtp", :down)
+    outcome = run_command("sync -d log", input: lines(0, 3))
+    expect outcome.exit_code == 3 and outcome.stdout == "{root_at(3)}\n"
+
+    set_peer("smtp", :ok)
+    expect run_command("sync -d log", input: lines(1, 3)).exit_code == 1
+    expect since.outgoing_calls("MAIL").is_empty()
+    expect run_command("sync -d log", input: lines(0, 3)) == printed(root_at(3))
+    expect_witnessed(since, 3)
+  })
+}
+
+test "whichever node is damaged, sync takes an unchanged file if append would run" with scenarios {
+  with_log(() => {
+    grow(0, 7)
+    flip_node(each(0..node_count(7)))
+    appended = run_command("append -d log")
+    expect run_command("sync -d log", input: lines(0, 9))
+      == if appended.exit_code == 0 { printed(root_at(9)) } else { appended }
+  })
+}
+
+test "whichever node is damaged, sync blames no unchanged line, and takes no changed one"
+    with scenarios {
+  with_log(() => {
+    grow(0, 7)
+    flip_node(each(0..node_count(7)))
+    start = each(1, 4)
+    command = "sync -d log --start {start}"
+    for number in start..=7 {
+      outcome = run_command(command, input: lines(start - 1, number - 1) + "x\n" + lines(number, 9))
+      expect is_damage(outcome)
+        or outcome == failed(1, "entry {number} (line {number - start + 1}) differs")
+    }
+
+    outcome = run_command(command, input: lines(start - 1, 9))
+    expect is_damage(outcome) or outcome == printed(root_at(9))
+  })
+}
+
+test "sync isn't fooled by a leaf that was changed to suit a changed line" with scenarios {
+  with_log(() => {
+    grow(0, 6)
+    forge_leaf(4, "forged")
+    start = each(1, 4)
+    text = lines(start - 1, 3) + "forged\n" + lines(4, 8)
+    expect run_command("sync -d log --start {start}", input: text)
+      == failed(1, "range.mmr is damaged: its hashes don't give its root")
+    expect stored_count() == 6
+  })
+}
+
+test "a sync that waited for its turn reads the file as it is by then" with scenarios {
+  with_log(() => {
+    write_file("audit.log", lines(0, 2))
+    first = start_command("append -d log")
+    expect first.wait_for_exit(1s) is none
+    second = start_command("sync -d log audit.log")
+    expect second.wait_for_exit(1s) is none
+
+    write_file("audit.log", lines(0, 5))
+    first.type_text(lines(0, 4))
+    first.close_input()
+    expect first.wait_for_exit(1m) == 0 and second.wait_for_exit(1m) == 0
+    expect second.stdout() == "{root_at(5)}\n"
+  })
+}
+
+test "whatever fails, running sync again stores each line once" with scenarios {
+  set_time_limit(120s)
+  with_log(() => {
+    since = checkpoint()
+    grow(0, 3)
+    write_file("audit.log", lines(0, 6) + "ent")
+    outcome = simulate(() => run_command("sync -d log audit.log"))
+    count = stored_count()
+    expect count == 6
+      or (count == 3 and outcome.stdout.is_empty() and outcome.exit_code is not 0 | 1 | 3)
+
+    write_file("audit.log", lines(0, 8))
+    expect run_command("sync -d log audit.log") == printed(root_at(8))
+    expect run_command("check -d log audit.log") == matching(8, 0)
+    expect_witnessed(since, 8)
+  })
+}
+
+test "syncs at the same time store each line of a growing file once" with scenarios {
+  set_time_limit(120s)
+  with_log(() => {
+    since = checkpoint()
+    outcomes = simulate(only: [], () => tasks.map_index(3, _ => {
+      written = (read_file("audit.log") else "").count("\n")
+      write_file("audit.log", lines(0, written + 2) + "ent")
+      run_command("sync -d log audit.log")
+    }))
+
+    expect outcomes.all(outcome => outcome.exit_code == 0)
+    count = (read_file("audit.log") else "").count("\n")
+    expect count == 6 and stored_count() == 6
+    expect_witnessed(since, 6)
   })
 }

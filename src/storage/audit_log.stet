@@ -30,11 +30,22 @@ pub type Unfinished = kept | ignored
 
 // The next line without its LF, or none at the end of the input.
 pub fn read_line(edit input: io.Reader, unfinished: Unfinished) -> List<u8>? fails io.Error {
+  // It reads one line, and passes it on as it is. Only one that may be half written is held back.
+  claim io.Reader.read_until.calls.size == 1
+  claim if succeeds {
+    last io.Reader.read_until(_, delimiter) returned line
+      and delimiter == '\n'
+      and (result == line or (result is none and unfinished is :ignored))
+  }
+
   start = input.position()
   line = try input.read_until('\n')
   has_line_feed = input.position() > start + line.size
   if has_line_feed or unfinished is :kept { line } else { none }
 }
+
+// The lines that have been read from the input so far.
+pub spec fn lines_read() -> [List<u8>] { read_line.calls.filter_map(call => call.result else none) }
 
 // How many complete lines are left.
 pub fn count_lines(edit input: io.Reader) -> Int fails io.Error {

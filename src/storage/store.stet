@@ -13,6 +13,7 @@ import range/layout { Span, cover, node_count, nodes_of }
 import range/peaks {
   Count, Range, Root, Subtree, are_aligned, is_root_of, leaf_count, match_leaves, tree_hash,
 }
+import ./audit_log { Unfinished, lines_read, read_line }
 import ./folder { Damaged, Turn }
 
 pub const nodes_file = "range.mmr"
@@ -217,11 +218,6 @@ fn committed_size(count: Count) -> Int { node_count(count) * hash_size }
 // The contents of the file for the first `count` of these leaves.
 pub spec fn file_of(leaves: [Hash], count: Count) -> [u8] { joined(nodes_of(leaves, count)) }
 
-// The lines that have been read from the input so far.
-spec fn lines_read() -> [List<u8>] {
-  io.Reader.read_until.calls.filter_map(call => call.result else none)
-}
-
 // Whether these leaves are those of the range, followed by one for each line.
 spec fn are_continued(leaves: [Hash], range: Range, lines: [List<u8>]) -> Bool {
   match_leaves(range.peaks, leaves, 0) and every at, line in lines {
@@ -238,7 +234,8 @@ spec fn is_written(start: Int, end: Int) -> Bool {
 
 // Appends each line of the input as an entry. If it fails or is killed, all are stored or none are.
 // A failure doesn't tell which, so it ends the turn.
-pub fn HeldStore.append(take self, edit input: io.Reader) -> HeldStore fails io.Error | Full {
+pub fn HeldStore.append(take self, edit input: io.Reader, unfinished: Unfinished) -> HeldStore
+    fails io.Error | Full {
   spec earlier = old @store.range
   spec start = committed_size(earlier.count)
 
@@ -271,7 +268,7 @@ pub fn HeldStore.append(take self, edit input: io.Reader) -> HeldStore fails io.
 
   // The root that's committed is that of the old entries followed by all of the lines.
   claim before Turn.save<Head>(_, _, head) {
-    last io.Reader.read_until returned none
+    last read_line returned none
       and head.root.count == earlier.count + lines_read().size
       and every leaves: List<Hash> {
         if are_continued(leaves, earlier, lines_read()) { is_root_of(head.root, leaves) }
@@ -297,7 +294,7 @@ pub fn HeldStore.append(take self, edit input: io.Reader) -> HeldStore fails io.
   file.resize(end)  // A run that failed may have left nodes that it never committed.
 
   spec var written = node_count(range.count)
-  while input.read_until('\n') is some(entry) {
+  while read_line(edit input, unfinished) is some(entry) {
     invariant range.count == earlier.count + lines_read().size
     invariant start <= end == written * hash_size
     invariant is_written(start, end)
