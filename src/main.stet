@@ -22,6 +22,7 @@ type Command =
   | sync(file: cli.File?, Compare)                // store the audit log's new lines, and mail
   | append(entries: cli.File?, Folder)            // append each line as an entry, and mail the root
   | check(file: cli.File?, Compare)               // compare the audit log with the stored entries
+  | repair(file: cli.File?, Folder)               // rebuild the stored hashes from the audit log
   | mail(Folder)                                  // mail the latest root to those who lack it
   | root(Folder)                                  // print the latest root
   | prove_entry(number: EntryNumber, ProveEntry)  // print an entry's inclusion proof
@@ -91,6 +92,7 @@ claim never uses files except [
   io.sync,
   folder.create,
   HeldStore.append,
+  store.rebuild,
   Ledger.save,
 ]
 
@@ -121,6 +123,7 @@ fn run(command: Command) -> u8 {
     :sync(file, options) => return sync(options.dir.path(), options.start, file?.path())
     :append(entries, options) => return append(options.dir.path(), entries?.path())
     :check(file, options) => check(options.dir.path(), options.start, file?.path())
+    :repair(file, options) => repair(options.dir.path(), file?.path())
     :mail(options) => return mail_again(options.dir.path())
     :root(options) => io.write_stdout("{Store.open(options.dir.path()).root}\n")
     :prove_entry(number, options) => {
@@ -202,6 +205,13 @@ fn check(dir: Path, start: EntryNumber, file: Path?) {
   var input = io.reader_or_stdin(file)
   comparison.compare(log, start, edit input)
   io.write_stdout("matches {log.root}, {audit_log.count_lines(edit input)} waiting\n")
+}
+
+fn repair(dir: Path, file: Path?) {
+  // As in `sync`, the reader mustn't be older than the turn.
+  turn = folder.take_turn(dir)
+  var input = io.reader_or_stdin(file)
+  io.write_stdout("{store.rebuild(turn, Ledger.load(turn).last_mailed(), edit input)}\n")
 }
 
 fn mail_again(dir: Path) -> u8 {

@@ -2,7 +2,7 @@
 import server/scenarios {
   Behavior, PeerResponse, set_peer_behavior, start_command, Checkpoint, checkpoint,
   mail_relay_address, set_peer, read_file, CommandResult, check_all_or_nothing, check_concurrent,
-  read_file_bytes, remove_file, run_command, write_file,
+  read_file_bytes, remove_file, set_disk_fault, run_command, write_file,
 }
 import tasks
 import range/hashing { leaf_hash }
@@ -957,5 +957,119 @@ test "syncs at the same time store each line of a growing file once" with scenar
     count = (read_file("audit.log") else "").count("\n")
     expect count == 6 and stored_count() == 6
     expect_witnessed(since, 6)
+  })
+}
+
+test "repair gives the ticket's answers" with scenarios {
+  with_tool(() => {
+    write_file("log/head.json", `{"root": "` + payroll_at_5 + `"}`)
+    write_file("log/mailed.json", `{"latest": {"ann@example.org": ["` + payroll_at_3 + `"]}}`)
+    write_file("audit.log", payroll)
+    expect run_command("SMTP= repair -d log audit.log")
+      == CommandResult { stdout: "{payroll_at_5}\n" }
+
+    repaired = log_files()
+    expect run_command(
+      "repair -d log",
+      input: "ann signed in\nann paid eve\n\nbob signed in\nbob paid cy\n",
+    ) == failed(1, "the file doesn't begin with the entries of the root {payroll_at_3}")
+    expect log_files() == repaired
+    expect run_command("check -d log audit.log")
+      == CommandResult { stdout: "matches {payroll_at_5}, 2 waiting\n" }
+  })
+}
+
+// Grows a log to `count` entries, and leaves the witnesses with the root for `mailed`.
+fn grow_past_mail(mailed: Int, count: Int) {
+  grow(0, mailed)
+  set_peer("smtp", :down, optional: true)
+  expect run_command("append -d log", input: lines(mailed, count)).stdout == "{root_at(count)}\n"
+  set_peer("smtp", :ok)
+}
+
+type Damage = flipped(u16) | cut_short(u16) | lengthened | lost
+
+test "whatever the damage, repair puts every file back as it was" (sizes: [u8; 3], damage: Damage)
+    with scenarios {
+  count = Int(sizes[0]) % 20
+  with_log(() => {
+    grow_past_mail(Int(sizes[1]) % (count + 1), count)
+    (since, intact) = (checkpoint(), log_files())
+    match damage {
+      :flipped(position) => if count > 0 { flip_node(Int(position) % node_count(count)) }
+      :cut_short(size) => write_file("log/range.mmr", stored_nodes().first_items(size % 1000))
+      :lengthened => write_file("log/range.mmr", stored_nodes() + List.filled(40, u8(7)))
+      :lost => remove_file("log/range.mmr")
+    }
+
+    text = lines(0, count + sizes[2] % 3)
+    expect run_command("repair -d log", input: text.trim()) == printed(root_at(count))
+    expect log_files() == intact and since.outgoing_calls("MAIL").is_empty()
+  })
+}
+
+test "repair changes nothing if a line is changed or missing" with scenarios {
+  with_log(() => {
+    grow_past_mail(3, 6)
+    flip_node(0)
+    earlier = log_files()
+    for number in 1..=6 {
+      expect run_command("repair -d log", input: lines(0, number - 1) + "x\n" + lines(number, 8))
+        == not_beginning_with(root_at(if number <= 3 { 3 } else { 6 }))
+      expect run_command("repair -d log", input: lines(0, number - 1))
+        == failed(1, "entry {number} (line {number}) is missing")
+      expect log_files() == earlier
+    }
+  })
+}
+
+test "repair refuses a root that doesn't extend the last one mailed" with scenarios {
+  with_log(() => {
+    grow(0, 3)
+    (entries, expected) = each(
+      (
+        numbered_entries(2),
+        failed(1, "head.json is damaged: it has 2 entries, but a root for 3 was mailed"),
+      ),
+      (List.filled_by(3, at => "forged {at}"), not_beginning_with(root_at(3))),
+      (List.filled_by(5, at => "forged {at}"), not_beginning_with(root_at(3))),
+    )
+    write_file("log/head.json", `{"root": "` + "{root_of(entries)}" + `"}`)
+    earlier = log_files()
+    expect run_command("repair -d log", input: entries.join("\n")) == expected
+    expect run_command("repair -d log", input: lines(0, 5)).exit_code == 1
+    expect log_files() == earlier
+  })
+}
+
+test "whatever fails, repair mends all of the range or leaves it as it was" with scenarios {
+  with_log(() => {
+    grow(0, 6)
+    flip_node(0)
+    write_file("audit.log", lines(0, 7))
+    check_all_or_nothing("repair -d log audit.log")
+  })
+}
+
+test "on a full disk, repair leaves the range as it was" with scenarios {
+  with_log(() => {
+    grow(0, 6)
+    earlier = log_files()
+    set_disk_fault(:full)
+    outcome = run_command("repair -d log", input: lines(0, 6))
+    expect outcome.exit_code == 2 and outcome.stderr.contains("the disk is full")
+    expect log_files() == earlier
+  })
+}
+
+test "repair and another command at once act as if one ran after the other" with scenarios {
+  with_log(() => {
+    grow(0, 4)
+    flip_node(0)
+    write_file("audit.log", lines(0, 7))
+    (repair, other) = ("repair -d log audit.log", each("sync", "check"))
+    (first, second) =
+      each((repair, "{other} -d log audit.log"), ("{other} -d log audit.log", repair))
+    check_concurrent(first, second, reads: ["check -d log audit.log"])
   })
 }

@@ -3,7 +3,7 @@ pub module
 
 import io
 import range/hashing { Hash, leaf_hash }
-import range/peaks { Count, Range, Root, Subtree }
+import range/peaks { Count, Range, Root, Subtree, max_count }
 
 // An entry, and the line of the file that should have it. Both count from 1.
 pub data Place { entry: Count, line: Count }
@@ -59,14 +59,20 @@ pub fn read_leaf(edit input: io.Reader, place: Place) -> Hash fails io.Error | M
   leaf_hash(read_line(edit input, :kept) else fail Mismatch.missing(place))
 }
 
+// Appends the next line to the range of those before it, and returns the nodes that this adds.
+pub fn append_line(edit range: Range, edit input: io.Reader) -> List<Hash>
+    fails io.Error | Mismatch {
+  require range.count < max_count
+
+  leaf = read_leaf(edit input, Place { entry: range.count + 1, line: range.count + 1 })
+  var nodes = List<Hash>()
+  range.append(Subtree { height: 0, hash: leaf }, edit nodes)
+  nodes
+}
+
 // Fails unless the first lines give this root.
 pub fn verify(edit input: io.Reader, root: Root) fails io.Error | Mismatch {
-  var range = Range.new(), nodes = List<Hash>()
-  while range.count < root.count {
-    leaf = read_leaf(edit input, Place { entry: range.count + 1, line: range.count + 1 })
-    range.append(Subtree { height: 0, hash: leaf }, edit nodes)
-    nodes.clear()
-  }
-
+  var range = Range.new()
+  while range.count < root.count { _ = append_line(edit range, edit input) }
   if range.root() != root { fail Mismatch.other_root(root) }
 }

@@ -13,7 +13,7 @@ import range/layout { Span, cover, node_count, nodes_of }
 import range/peaks {
   Count, Range, Root, Subtree, are_aligned, is_root_of, leaf_count, match_leaves, tree_hash,
 }
-import ./audit_log { Unfinished, lines_read, read_line }
+import ./audit_log { Mismatch, Unfinished, lines_read, read_line }
 import ./folder { Damaged, Turn }
 
 pub const nodes_file = "range.mmr"
@@ -51,9 +51,7 @@ pub fn Store.open(dir: Path) -> Store fails io.Error | Damaged {
 
   claim before io.open(path) { path == nodes_in(dir) }
 
-  root = folder.load<Head>(dir, head_file).root
-  io.sync(dir)  // A run may have died just after replacing the head.
-
+  root = latest_root(dir)
   nodes = io.open(nodes_in(dir))
   range = read_range(nodes, root.count)
   if range.root() != root {
@@ -61,6 +59,12 @@ pub fn Store.open(dir: Path) -> Store fails io.Error | Damaged {
   }
 
   Store { nodes, root, range }
+}
+
+fn latest_root(dir: Path) -> Root {
+  root = folder.load<Head>(dir, head_file).root
+  io.sync(dir)  // A run may have died just after replacing the head.
+  root
 }
 
 // Like `open`, but also fails unless every committed node is right. To lose them all is damage too.
@@ -322,6 +326,31 @@ pub fn HeldStore.append(take self, edit input: io.Reader, unfinished: Unfinished
   root = range.root()
   @turn.save(head_file, Head { root })
   HeldStore { turn: take @turn, store: Store { nodes: take @store.nodes, root, range } }
+}
+
+// Replaces the range's file with the nodes of the input's first lines, and returns the latest root.
+// Those lines have to give both that root and the last one that was mailed. Until they have, the
+// old file stays as it is.
+pub fn rebuild(turn: Turn, mailed: Root, edit input: io.Reader) -> Root
+    fails io.Error | Damaged | Mismatch {
+  root = latest_root(turn.dir)
+  if mailed.count > root.count {
+    problem = "it has {root.count} entries, but a root for {mailed.count} was mailed"
+    fail Damaged { file: head_file, problem }
+  }
+
+  var range = Range.new()
+  io.save_with(nodes_in(turn.dir), add => {
+    for expected in [mailed, root] {
+      while range.count < expected.count {
+        add(join(audit_log.append_line(edit range, edit input)))
+      }
+
+      if range.root() != expected { fail Mismatch.other_root(expected) }
+    }
+  })
+
+  root
 }
 
 fn flush(file: io.File, edit end: Int, edit nodes: List<Hash>) {
