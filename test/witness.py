@@ -6,9 +6,11 @@ The hashing here follows README.md, and shares nothing with the program.
 import email
 import hashlib
 import os
+import random
 import socketserver
 import subprocess
 import threading
+import time
 
 inbox = []  # Raw messages, in the order that they arrived.
 loses_reply = threading.Event()
@@ -28,10 +30,11 @@ class Relay(socketserver.StreamRequestHandler):
             self.wfile.write(b"250 ok\r\n")
 
 
-def run(*arguments, stdin=b"", exit_code=0):
+def run(*arguments, stdin=b"", exit_code=0, error=b""):
     command = [os.environ["PROGRAM"], *arguments]
     done = subprocess.run(command, input=stdin, capture_output=True, timeout=300)
     assert done.returncode == exit_code, (arguments, done.returncode, done.stderr)
+    assert error in done.stderr, (arguments, done.stderr)
     return done.stdout.decode()
 
 
@@ -110,3 +113,64 @@ for number in [2, 3, 16_385, 524_288, 524_289, len(entries)]:
         proof.write(run("prove-entry", "-d", "log", str(number)))
     answer = run("verify-entry", "proof", "--root", large, stdin=entries[number - 1] + b"\n")
     assert answer == f"entry {number} of {large}\n"
+
+
+def as_text(lines):
+    return b"".join(line + b"\n" for line in lines)
+
+
+def read(path):
+    with open(path, "rb") as file:
+        return file.read()
+
+
+def write(path, contents):
+    with open(path, "wb") as file:
+        file.write(contents)
+
+
+# The commands that work from the audit log itself, on the same million entries.
+entries += [b"late", b""]
+latest = root_of(entries)
+write("audit.log", as_text(entries) + b"half writ")
+assert run("check", "-d", "log", "audit.log") == f"matches {large}, 2 waiting\n"
+assert run("sync", "-d", "log", "audit.log") == f"{latest}\n"
+assert proofs_in(inbox[3]) == [(large, latest)]
+assert run("verify-log", "--root", large, "audit.log") == f"matches {large}\n"
+
+rotated = as_text(entries[700_000:])
+assert run("sync", "-d", "log", "--start", "700001", stdin=rotated) == f"{latest}\n"
+edited = rotated.replace(b"event 900000\n", b"event 900000 \n")
+for command in ["check", "sync"]:
+    run(command, "-d", "log", "--start", "700001", stdin=edited, exit_code=1,
+        error=b"entry 900006 (line 200006) differs")
+
+intact = read("log/range.mmr")
+write("log/range.mmr", intact[:40_000_000] + bytes(4096) + intact[40_004_096:])
+run("check", "-d", "log", "audit.log", exit_code=1, error=b"range.mmr is damaged")
+assert run("sync", "-d", "log", "audit.log") == f"{latest}\n"
+assert run("repair", "-d", "log", stdin=read("audit.log")) == f"{latest}\n"
+assert read("log/range.mmr") == intact and len(inbox) == 4
+
+# Runs overlap, and some are killed, while a file grows in pieces that end anywhere in a line.
+run("init", "-d", "busy", "--from", "log@example.com", "--witness", "ann@example.com")
+os.environ["SMTP_PLAIN"] = "127.0.0.1:1"  # Mail isn't the point here, so each sync ends with 3.
+events = [b"event %d" % number for number in range(20_000)]
+text, chance, written, runs = as_text(events), random.Random(1), 0, []
+with open("busy.log", "wb", buffering=0) as file:
+    while written < len(text):
+        written += file.write(text[written:written + chance.randrange(5000)])
+        name = chance.choice(["sync", "sync", "check", "repair"])
+        process = subprocess.Popen([os.environ["PROGRAM"], name, "-d", "busy", "busy.log"],
+                                   stdout=subprocess.DEVNULL, stderr=subprocess.PIPE)
+        time.sleep(chance.random() / 50)
+        if chance.random() < 0.3:
+            process.kill()
+            process.communicate()
+        else:
+            runs.append((process, 3 if name == "sync" else 0))
+for process, exit_code in runs:
+    error = process.communicate(timeout=300)[1]
+    assert process.returncode == exit_code, (process.args, process.returncode, error)
+assert run("sync", "-d", "busy", "busy.log", exit_code=3) == f"{root_of(events)}\n"
+assert run("check", "-d", "busy", "busy.log") == f"matches {root_of(events)}, 0 waiting\n"
