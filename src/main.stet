@@ -7,7 +7,7 @@ import mailing/announce
 import mailing/config { Address, Config, Witnesses }
 import mailing/ledger { Ledger }
 import mailing/relay
-import range/peaks { Count, Root }
+import range/peaks { Count, Root, max_count }
 import server/mail
 import storage/audit_log { Mismatch }
 import storage/comparison { LateStart }
@@ -45,9 +45,12 @@ data Init {
 
 type EntryNumber = Count where it >= 1, "must be at least 1"
 
+// Unlike an EntryNumber, this has its true range in the help.
+type Start = Int where 1 <= it <= max_count
+
 data Compare {
-  dir: cli.File,           // the log's folder
-  start: EntryNumber = 1,  // the entry that the file's first line is
+  dir: cli.File,     // the log's folder
+  start: Start = 1,  // the entry that the file's first line is
 }
 
 data ProveEntry {
@@ -156,7 +159,7 @@ fn run(command: Command) -> u8 {
   0
 }
 
-fn sync(dir: Path, start: EntryNumber, file: Path?) -> u8 {
+fn sync(dir: Path, start: Start, file: Path?) -> u8 {
   through = relay.from_environment()
   (opened, setup) = open_to_append(dir)
 
@@ -199,7 +202,7 @@ fn publish(log: HeldStore, setup: Config, through: mail.Relay) -> u8 {
   if missed.is_empty() { exit_code } else { exit_unfinished }
 }
 
-fn check(dir: Path, start: EntryNumber, file: Path?) {
+fn check(dir: Path, start: Start, file: Path?) {
   // As in `sync`, the reader mustn't be older than the root.
   log = Store.open_checked(dir)
   var input = io.reader_or_stdin(file)
