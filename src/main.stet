@@ -99,6 +99,9 @@ claim never uses files except [
   Ledger.save,
 ]
 
+// The claims about the lines that were read miss none.
+claim never uses io.Reader.read_until except [audit_log.read_line]
+
 fn main() -> u8 {
   command = cli.read<Command>("root-witness") catch e { return cli.report(e) }
   run(command) catch failure {

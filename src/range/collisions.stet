@@ -8,7 +8,7 @@ pub module
 import sha256
 import ./hashing { Hash, bag, joined, leaf_hash, leaf_input, parent_hash, parent_input, root_input }
 import ./peaks {
-  Height, Range, all_merged, merged, merges, parent_of, Subtree, is_descending, leaf_count,
+  Height, Range, Root, all_merged, merged, merges, parent_of, Subtree, is_descending, leaf_count,
   match_leaves, max_count, tree_hash,
 }
 
@@ -100,6 +100,15 @@ proof fn same_joined(a: [Hash], b: [Hash]) {
 pub proof fn same_root_same_peaks(hashed: [List<u8>], a: Range, b: Range) {
   require has_no_collision(hashed), has_root_input(hashed, a.peaks), has_root_input(hashed, b.peaks)
   require a.root() == b.root()
+  claim a.peaks == b.peaks
+
+  root_fixes_peaks(hashed, a, b, a.root())
+}
+
+// The same, for ranges whose roots no code has worked out.
+pub proof fn root_fixes_peaks(hashed: [List<u8>], a: Range, b: Range, root: Root) {
+  require has_no_collision(hashed), has_root_input(hashed, a.peaks), has_root_input(hashed, b.peaks)
+  require a.has_root(root), b.has_root(root)
   claim a.peaks == b.peaks
 
   (hashes_a, hashes_b) = (a.peaks.map(peak => peak.hash), b.peaks.map(peak => peak.hash))

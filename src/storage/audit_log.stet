@@ -2,8 +2,10 @@
 pub module
 
 import io
-import range/hashing { Hash, leaf_hash }
-import range/peaks { Count, Range, Root, Subtree, max_count }
+import sha256
+import range/hashing { Hash, leaf_hash, leaf_input }
+import range/peaks { Count, Range, Root, Subtree, all_merged, is_root_of, match_leaves, max_count }
+import verifier/verify { lead_to, leaves_for }
 
 // An entry, and the line of the file that should have it. Both count from 1.
 pub data Place { entry: Count, line: Count }
@@ -47,6 +49,13 @@ pub fn read_line(edit input: io.Reader, unfinished: Unfinished) -> List<u8>? fai
 // The lines that have been read from the input so far.
 pub spec fn lines_read() -> [List<u8>] { read_line.calls.filter_map(call => call.result else none) }
 
+// Whether these leaves are those of the range, followed by one for each line.
+pub spec fn are_continued(leaves: [Hash], range: Range, lines: [List<u8>]) -> Bool {
+  match_leaves(range.peaks, leaves, 0) and every at, line in lines {
+    leaves.get(range.count + at) is some(leaf) and leaf.bytes == sha256.sha256_of(leaf_input(line))
+  }
+}
+
 // How many complete lines are left.
 pub fn count_lines(edit input: io.Reader) -> Int fails io.Error {
   var count = 0
@@ -72,7 +81,27 @@ pub fn append_line(edit range: Range, edit input: io.Reader) -> List<Hash>
 
 // Fails unless the first lines give this root.
 pub fn verify(edit input: io.Reader, root: Root) fails io.Error | Mismatch {
+  claim if succeeds {
+    lines_read().size == root.count and lead_to(Range.new(), lines_read(), root)
+  }
+
+  // The root's own entries are only refused if the input ends before they do.
+  claim every leaves: List<Hash> {
+    if is_root_of(root, leaves) and are_continued(leaves, Range.new(), lines_read()) {
+      succeeds or fails io.Error or last read_line returned none
+    }
+  }
+
   var range = Range.new()
-  while range.count < root.count { _ = append_line(edit range, edit input) }
+  while range.count < root.count {
+    invariant range.count == lines_read().size <= root.count
+    invariant range.peaks == all_merged([], leaves_for(lines_read()))
+    invariant every leaves: List<Hash> {
+      if are_continued(leaves, Range.new(), lines_read()) { match_leaves(range.peaks, leaves, 0) }
+    }
+
+    _ = append_line(edit range, edit input)
+  }
+
   if range.root() != root { fail Mismatch.other_root(root) }
 }

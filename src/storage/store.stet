@@ -7,13 +7,12 @@ part proofs/store
 
 import io
 import json { Json }
-import sha256
-import range/hashing { Hash, hash_size, joined, leaf_hash, leaf_input }
+import range/hashing { Hash, hash_size, joined, leaf_hash }
 import range/layout { Span, cover, node_count, nodes_of }
 import range/peaks {
   Count, Range, Root, Subtree, are_aligned, is_root_of, leaf_count, match_leaves, tree_hash,
 }
-import ./audit_log { Mismatch, Unfinished, lines_read, read_line }
+import ./audit_log { Mismatch, Unfinished, are_continued, lines_read, read_line }
 import ./folder { Damaged, Turn }
 
 pub const nodes_file = "range.mmr"
@@ -221,13 +220,6 @@ fn committed_size(count: Count) -> Int { node_count(count) * hash_size }
 
 // The contents of the file for the first `count` of these leaves.
 pub spec fn file_of(leaves: [Hash], count: Count) -> [u8] { joined(nodes_of(leaves, count)) }
-
-// Whether these leaves are those of the range, followed by one for each line.
-spec fn are_continued(leaves: [Hash], range: Range, lines: [List<u8>]) -> Bool {
-  match_leaves(range.peaks, leaves, 0) and every at, line in lines {
-    leaves.get(range.count + at) is some(leaf) and leaf.bytes == sha256.sha256_of(leaf_input(line))
-  }
-}
 
 // Whether each byte in start..end has been written.
 spec fn is_written(start: Int, end: Int) -> Bool {

@@ -7,7 +7,9 @@ import range/collisions { has_append_inputs, has_no_collision, has_root_input, h
 import range/hashing { Hash, leaf_hash, leaf_input }
 import range/peaks { Count, Range, Subtree, all_merged, match_leaves }
 import ./messages { Announcement, Inclusion, check_announcement, check_inclusion }
-import ./verify { ConsistencyProof, InclusionProof, included_at, is_consistent }
+import ./verify {
+  ConsistencyProof, InclusionProof, included_at, is_consistent, lead_to, leaves_for,
+}
 
 // Any list of entries, with its hashes.
 pub spec data Log { entries: List<List<u8>>, leaves: List<Hash>, range: Range }
@@ -87,6 +89,64 @@ pub proof fn changed_entry_is_rejected(
 
   proof_has_true_leaf(hashed, log, inclusion.evidence, leaf_hash(entry), number)
   collisions.same_entry(hashed, log.entries[number - 1], entry)
+}
+
+// Whatever peaks they're appended to, the only lines that give a log's root are its last entries.
+pub proof fn changed_line_is_rejected(
+  hashed: [List<u8>],
+  log: Log,
+  earlier: Range,
+  lines: [List<u8>],
+) {
+  require log.is_well_formed(), has_no_collision(hashed), has_log_inputs(hashed, log)
+  require every line in lines { hashed.has(leaf_input(line)) }
+  require has_append_inputs(hashed, earlier.peaks, leaves_for(lines))
+  require has_root_input(hashed, all_merged(earlier.peaks, leaves_for(lines)))
+  require lead_to(earlier, lines, log.range.root())
+  claim earlier.count + lines.size == log.entries.size
+  claim every at, line in lines { line == log.entries[earlier.count + at] }
+
+  prove every range: Range {
+    if range.peaks == all_merged(earlier.peaks, leaves_for(lines))
+        and range.has_root(log.range.root()) {
+      range.peaks == log.range.peaks
+    }
+  } by {
+    collisions.root_fixes_peaks(hashed, range, log.range, log.range.root())
+  }
+
+  collisions.only_true_subtrees_append(hashed, log.leaves, earlier.peaks, leaves_for(lines))
+  leaves_match_one_by_one(lines, log.leaves, earlier.count)
+  prove every at, line in lines { line == log.entries[earlier.count + at] } by {
+    collisions.same_entry(hashed, line, log.entries[earlier.count + at])
+  }
+}
+
+// If some other leaf than a line's has an inclusion proof, then that line isn't the log's entry.
+pub proof fn blamed_line_was_changed(
+  hashed: [List<u8>],
+  log: Log,
+  evidence: InclusionProof,
+  leaf: Hash,
+  number: Count,
+  line: List<u8>,
+) {
+  require log.is_well_formed(), has_no_collision(hashed), has_log_inputs(hashed, log)
+  require has_inclusion_inputs(hashed, evidence, leaf)
+  require included_at(evidence, leaf, log.range.root()) == number, leaf != leaf_hash(line)
+  claim log.entries.get(number - 1) != line
+
+  proof_has_true_leaf(hashed, log, evidence, leaf, number)
+}
+
+proof fn leaves_match_one_by_one(lines: [List<u8>], leaves: [Hash], first: Count) {
+  require match_leaves(leaves_for(lines), leaves, first), first + lines.size <= leaves.size
+  decreases lines.size
+  claim every at, line in lines { leaves[first + at] == leaf_hash(line) }
+
+  if lines.size > 0 {
+    leaves_match_one_by_one(lines[..lines.size - 1], leaves, first)
+  }
 }
 
 proof fn proof_has_true_peaks(

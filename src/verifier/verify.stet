@@ -4,7 +4,7 @@ pub module
 
 import range/hashing { Hash, leaf_hash }
 import range/peaks {
-  Count, Range, Root, Subtree, are_aligned, is_root_of, leaf_count, match_leaves,
+  Count, Range, Root, Subtree, all_merged, are_aligned, is_root_of, leaf_count, match_leaves,
 }
 
 // `peaks` are those of `old_root`, and `added` covers the entries that came after it.
@@ -53,6 +53,18 @@ pub fn included_at(evidence: InclusionProof, leaf: Hash, root: Root) -> Count? {
   with_leaf = try before.extended([Subtree { height: 0, hash: leaf }])
   whole = try with_leaf.extended(evidence.after)
   if whole.root() == root { with_leaf.count } else { none }
+}
+
+// A leaf for each of these entries.
+pub spec fn leaves_for(entries: [List<u8>]) -> [Subtree] {
+  entries.map(entry => Subtree { height: 0, hash: leaf_hash(entry) })
+}
+
+// Whether appending these entries to the range gives this root.
+pub spec fn lead_to(earlier: Range, entries: [List<u8>], root: Root) -> Bool {
+  any range: Range {
+    range.peaks == all_merged(earlier.peaks, leaves_for(entries)) and range.has_root(root)
+  }
 }
 
 // Whether these are nodes of the range over `leaves` that together cover from..to.
