@@ -9,12 +9,13 @@ import mailing/ledger { Ledger }
 import mailing/relay
 import range/peaks { Count, Root, max_count }
 import server/mail
-import storage/audit_log { Mismatch }
+import storage/audit_log { Mismatch, lines_read }
 import storage/comparison { LateStart }
 import storage/folder { Damaged }
 import storage/prover { TooFew }
 import storage/store { HeldStore, Store }
 import verifier/messages { Announcement, Rejection }
+import verifier/verify { lead_to }
 
 // Keeps an audit log's Merkle mountain range, and mails each new root to witnesses.
 type Command =
@@ -163,6 +164,17 @@ fn run(command: Command) -> u8 {
 }
 
 fn sync(dir: Path, start: Start, file: Path?) -> u8 {
+  // What's stored begins with the line after those that gave the latest root, and is all complete.
+  claim before HeldStore.append(log, _, unfinished) {
+    unfinished is :ignored
+      and start + lines_read().size == log.store.root.count + 1
+      and any Store.range_at returned earlier { lead_to(earlier, lines_read(), log.store.root) }
+  }
+
+  claim HeldStore.append.calls.size <= 1 and io.reader_or_stdin.calls.size <= 1
+  claim before io.reader_or_stdin(_) { HeldStore.open returned _ }
+  claim before announce.mail_root { HeldStore.append returned _ }
+
   through = relay.from_environment()
   (opened, setup) = open_to_append(dir)
 
@@ -206,6 +218,15 @@ fn publish(log: HeldStore, setup: Config, through: mail.Relay) -> u8 {
 }
 
 fn check(dir: Path, start: Start, file: Path?) {
+  claim never uses files except [files.read, io.sync]
+  claim before io.write_stdout {
+    any Store.open_checked returned log {
+      any comparison.compare(compared, from, _) returned _ {
+        compared.root == log.root and from == start
+      }
+    }
+  }
+
   // As in `sync`, the reader mustn't be older than the root.
   log = Store.open_checked(dir)
   var input = io.reader_or_stdin(file)

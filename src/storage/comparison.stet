@@ -2,11 +2,11 @@
 pub module
 
 import io
-import range/hashing { Hash }
+import range/hashing { Hash, leaf_hash }
 import range/layout
-import range/peaks { Count, Range, Subtree }
-import verifier/verify { InclusionProof, included_at }
-import ./audit_log { Mismatch, Place }
+import range/peaks { Count, Range, Subtree, all_merged, is_root_of, match_leaves }
+import verifier/verify { InclusionProof, included_at, lead_to, leaves_for }
+import ./audit_log { Mismatch, Place, are_continued, lines_read, read_line }
 import ./folder { Damaged }
 import ./store { NodeReader, Store, damaged }
 
@@ -23,12 +23,56 @@ type Trouble = damage(Damaged) | unreadable(io.Error)
 pub fn compare(log: Store, start: Count, edit input: io.Reader)
     fails io.Error | Damaged | Mismatch | LateStart {
   require start >= 1
+  claim never uses files except [files.read]
+  claim (fails LateStart) == (start > log.root.count + 1)
+
+  // It stops just before the first line that isn't stored, whatever the range's file holds.
+  claim if succeeds {
+    start + lines_read().size == log.root.count + 1
+      and any Store.range_at returned earlier { lead_to(earlier, lines_read(), log.root) }
+  }
+
+  // A line is only blamed if the root has another leaf in its place, or the input has ended.
+  claim if fails Mismatch.differs(place) {
+    place.line == lines_read().size
+      and place.entry == start + place.line - 1
+      and any included_at(_, own, root) returned number {
+        root == log.root
+          and number == place.entry
+          and own != leaf_hash(lines_read()[place.line - 1])
+      }
+  }
+
+  claim if fails Mismatch.missing(place) {
+    last read_line(_, unfinished) returned none
+      and unfinished is :kept
+      and place.line == lines_read().size + 1
+      and place.entry == start + place.line - 1 <= log.root.count
+  }
+
+  // Damage doesn't hold up an unchanged file that starts at entry 1.
+  claim every leaves: List<Hash> {
+    if start == 1
+        and is_root_of(log.root, leaves)
+        and are_continued(leaves, Range.new(), lines_read()) {
+      not fails Damaged and not fails Mismatch.other_root(_)
+    }
+  }
 
   if start > log.root.count + 1 { fail LateStart { count: log.root.count, start } }
 
   var range = log.range_at(start - 1), nodes = List<Hash>()
+  spec earlier = range
   var stored = log.node_reader(), trouble: Trouble? = none
   while range.count < log.root.count {
+    invariant range.count == start - 1 + lines_read().size <= log.root.count
+    invariant range.peaks == all_merged(earlier.peaks, leaves_for(lines_read()))
+    invariant every leaves: List<Hash> {
+      if start == 1 and are_continued(leaves, Range.new(), lines_read()) {
+        match_leaves(range.peaks, leaves, 0)
+      }
+    }
+
     place = Place { entry: range.count + 1, line: range.count + 2 - start }
     leaf = audit_log.read_leaf(edit input, place)
     if trouble is none {
