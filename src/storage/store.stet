@@ -10,8 +10,10 @@ import json { Json }
 import range/hashing { Hash, hash_size, joined, leaf_hash }
 import range/layout { Span, cover, node_count, nodes_of }
 import range/peaks {
-  Count, Range, Root, Subtree, are_aligned, is_root_of, leaf_count, match_leaves, tree_hash,
+  Count, Range, Root, Subtree, all_merged, are_aligned, is_root_of, leaf_count, match_leaves,
+  tree_hash,
 }
+import verifier/verify { lead_to, leaves_for }
 import ./audit_log { Mismatch, Unfinished, are_continued, lines_read, read_line }
 import ./folder { Damaged, Turn }
 
@@ -325,25 +327,69 @@ pub fn HeldStore.append(take self, edit input: io.Reader, unfinished: Unfinished
 // old file stays as it is.
 pub fn rebuild(turn: Turn, mailed: Root, edit input: io.Reader) -> Root
     fails io.Error | Damaged | Mismatch {
+  // It changes only the range's file, by a save that takes effect only if the call succeeds.
+  claim before io.save_with(path, is_durable) { path == nodes_in(turn.dir) and is_durable }
+  claim never uses files except [files.read, io.sync, io.save_with]
+  claim succeeds == (io.save_with returned _)
+
+  claim if succeeds {
+    last folder.load<Head>(turn.dir, head_file) returned head
+      and head.root == result
+      and last replay(first, second) returned _
+      and first == mailed
+      and second == result
+  }
+
   root = latest_root(turn.dir)
   if mailed.count > root.count {
     problem = "it has {root.count} entries, but a root for {mailed.count} was mailed"
     fail Damaged { file: head_file, problem }
   }
 
-  var range = Range.new()
-  io.save_with(nodes_in(turn.dir), add => {
-    for expected in [mailed, root] {
-      while range.count < expected.count {
-        add(join(audit_log.append_line(edit range, edit input)))
-      }
-
-      if range.root() != expected { fail Mismatch.other_root(expected) }
-    }
-  })
-
+  io.save_with(nodes_in(turn.dir), add => replay(mailed, root, edit input, add))
   root
 }
+
+// Passes `add` the nodes of the input's first lines, and fails unless those give both roots.
+fn replay(mailed: Root, root: Root, edit input: io.Reader, add: fn([u8]) fails io.Error)
+    fails io.Error | Mismatch {
+  require mailed.count <= root.count
+  claim if succeeds {
+    lines_read().size == root.count
+      and lead_to(Range.new(), lines_read(), root)
+      and lead_to(Range.new(), lines_read()[..mailed.count], mailed)
+  }
+
+  // The bytes that it makes are those that appending the same entries wrote.
+  claim every leaves: List<Hash> {
+    if succeeds and are_continued(leaves, Range.new(), lines_read()) {
+      bytes_made() == file_of(leaves, root.count)
+    }
+  }
+
+  var range = Range.new()
+  loop {
+    invariant range.count == lines_read().size <= root.count
+    invariant range.peaks == all_merged([], leaves_for(lines_read()))
+    invariant range.count <= mailed.count
+      or lead_to(Range.new(), lines_read()[..mailed.count], mailed)
+    invariant every leaves: List<Hash> {
+      if are_continued(leaves, Range.new(), lines_read()) {
+        match_leaves(range.peaks, leaves, 0) and bytes_made() == file_of(leaves, range.count)
+      }
+    }
+
+    if range.count == mailed.count and range.root() != mailed { fail Mismatch.other_root(mailed) }
+    if range.count == root.count { break }
+    add(join(audit_log.append_line(edit range, edit input)))
+    proof leaf_extends_file(range.count)
+  }
+
+  if range.root() != root { fail Mismatch.other_root(root) }
+}
+
+// All that `join` has returned so far.
+spec fn bytes_made() -> [u8] { join.calls.flat_map(call => call.result else []) }
 
 fn flush(file: io.File, edit end: Int, edit nodes: List<Hash>) {
   bytes = join(nodes)

@@ -26,3 +26,14 @@ proof fn node_is_in_file(span: Span) {
     hashing.hash_is_in_joined(nodes_of(leaves, count), span.position())
   }
 }
+
+proof fn leaf_extends_file(count: Count) {
+  require count > 0
+  claim every leaves: List<Hash> {
+    file_of(leaves, count)
+      == file_of(leaves, count - 1)
+        + joined(peaks.trees_ending_at(leaves, count, 0, count.trailing_zeros()))
+  } by {
+    hashing.joined_in_parts(nodes_of(leaves, count), node_count(count - 1))
+  }
+}
