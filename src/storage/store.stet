@@ -81,11 +81,39 @@ pub fn Store.open_checked(dir: Path) -> Store fails io.Error | Damaged {
 
 // Appends the stored leaves afresh, which has to give each stored parent, and then the root.
 fn Store.check_nodes(self) fails io.Error | Damaged {
+  claim never uses files except [files.read]
+
+  // It only passes if the stored leaves give the root, and each node is the one that they make.
+  claim every contents: List<u8> {
+    every leaves: List<Hash> {
+      if succeeds
+          and io.holds(@nodes.name, contents)
+          and are_leaves_in(contents, leaves, @root.count) {
+        is_root_of(@root, leaves) and are_nodes_in(contents, nodes_of(leaves, @root.count), 0)
+      }
+    }
+  }
+
   var stored = @node_reader(), range = Range.new(), nodes = List<Hash>()
   while range.count < @root.count {
+    invariant nodes.is_empty() and range.count <= @root.count and stored.input.name == @nodes.name
+    invariant every contents: List<u8> {
+      every leaves: List<Hash> {
+        if io.holds(@nodes.name, contents) and are_leaves_in(contents, leaves, @root.count) {
+          match_leaves(range.peaks, leaves, 0)
+            and are_nodes_in(contents, nodes_of(leaves, range.count), 0)
+        }
+      }
+    }
+
     first = node_count(range.count)
     range.append(Subtree { height: 0, hash: stored.read(first) }, edit nodes)
     for height in 1..nodes.size {
+      invariant stored.input.name == @nodes.name
+      invariant every contents: List<u8> {
+        if io.holds(@nodes.name, contents) { are_nodes_in(contents, nodes[..height], first) }
+      }
+
       if stored.read(first + height) != nodes[height] {
         lowest = range.count - (1 << height) + 1
         fail damaged("the hashes of entries {lowest} to {range.count} don't agree")
@@ -98,6 +126,20 @@ fn Store.check_nodes(self) fails io.Error | Damaged {
   if range.root() != @root {
     fail damaged("its leaves don't give the root in {head_file}")
   }
+}
+
+// The node that a file has at this position.
+spec fn node_in(contents: [u8], position: Int) -> Hash? {
+  opaque
+  Hash.from_bytes(try contents.slice(position * hash_size, (position + 1) * hash_size))
+}
+
+spec fn are_nodes_in(contents: [u8], nodes: [Hash], first: Int) -> Bool {
+  every at, node in nodes { node_in(contents, first + at) == node }
+}
+
+spec fn are_leaves_in(contents: [u8], leaves: [Hash], count: Count) -> Bool {
+  every at in 0..count { leaves.get(at) == node_in(contents, node_count(at)) }
 }
 
 // Waits for the folder's turn.
@@ -211,6 +253,13 @@ pub fn Store.node_reader(self) -> NodeReader {
 }
 
 pub fn NodeReader.read(edit self, position: Int) -> Hash fails io.Error | Damaged {
+  claim @input.name == old @input.name
+  claim every contents: List<u8> {
+    if succeeds and io.holds(@input.name, contents) { node_in(contents, position) == result }
+  } by {
+    unfold node_in(contents, position)
+  }
+
   if not @input.seek(position * hash_size) or @input.fill(hash_size) < hash_size {
     fail damaged("it has been cut short")
   }
