@@ -235,6 +235,12 @@ fn check(dir: Path, start: Start, file: Path?) {
 }
 
 fn repair(dir: Path, file: Path?) {
+  claim before store.rebuild(_, mailed, _) {
+    last Ledger.load returned record and mailed == record.last_mailed()
+  }
+
+  claim never uses files except [files.read, io.lock, store.rebuild]
+
   // As in `sync`, the reader mustn't be older than the turn.
   turn = folder.take_turn(dir)
   var input = io.reader_or_stdin(file)
