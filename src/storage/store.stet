@@ -256,8 +256,6 @@ pub fn NodeReader.read(edit self, position: Int) -> Hash fails io.Error | Damage
   claim @input.name == old @input.name
   claim every contents: List<u8> {
     if succeeds and io.holds(@input.name, contents) { node_in(contents, position) == result }
-  } by {
-    unfold node_in(contents, position)
   }
 
   if not @input.seek(position * hash_size) or @input.fill(hash_size) < hash_size {
