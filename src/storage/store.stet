@@ -70,6 +70,10 @@ fn latest_root(dir: Path) -> Root {
 
 // Like `open`, but also fails unless every committed node is right. To lose them all is damage too.
 pub fn Store.open_checked(dir: Path) -> Store fails io.Error | Damaged {
+  claim if succeeds {
+    any Store.check_nodes(checked) returned _ { checked.root == result.root }
+  }
+
   log = Store.open(dir) catch io.Error(e) {
     if e.reason is :missing and e.path == nodes_in(dir).display() { fail damaged("it's missing") }
     fail e
