@@ -1,8 +1,7 @@
 # Notes
 
 ## Open questions about the spec
-- **Should `sync` guard against a wrong `--start`?** An N of the count plus one leaves nothing to compare, so any file is stored, even one whose lines are stored already. A rotation needs just that N, so it's allowed. Rule 7 therefore relies on each file always being given the same N.
-- **Should `check` notice a range that was rolled back?** The ticket has it compare only the file and the stored hashes, so it doesn't read the record of mail. It reports the lost entries as waiting, and `sync` then refuses to store them.
+- **Should `remove-witness` also erase copies that the operator made?** An editor may leave a backup such as `witnesses.json~` in the log's folder. Rule 10 is taken to cover only the files that this tool writes, since deleting someone else's can't be undone. The README tells the operator to look for them.
 
 ## Rules that must always hold
 1. The peaks are exactly the set bits of the entry count, and get strictly lower from left to right.
@@ -14,6 +13,8 @@
 7. However often `sync` is repeated, killed or run simultaneously on a growing log, no line is stored twice, skipped or half written.
 8. None of `check`, `sync`, `repair` and `verify-log` accepts a file in which a line that it should compare was changed or is missing.
 9. After `repair`, the root is as before, and every proof is what it would have been without the damage.
+10. Once `remove-witness` succeeds, that person gets no more mail, and no file in the folder has their address as a witness, until they're added again.
+11. Neither `add-witness` nor `remove-witness` changes the root or any entry's proof, or which of the other witnesses are due a mail.
 
 ## Other rules
 - An entry is a line's exact bytes without its LF. A blank line is an entry, and a CR is part of one. `append` also stores a last line with no LF. So entry numbers match the audit log's line numbers.
@@ -25,11 +26,18 @@
 - A witness is known by the exact spelling of their address, so `ann@example.org` and `ann@Example.org` are two, and each gets a mail.
 - `verify` rejects a text with two blocks, or with any invalid proof, even one that this witness doesn't need.
 - `append` and `sync` store nothing if the relay's setting or witnesses.json is wrong, or if the range doesn't extend the last root mailed. A mistake in witnesses.json counts as damage, with exit code 1.
-- `append`, `sync`, `repair` and `mail` take turns, and a turn includes reading the input and mailing. Other commands on a log don't wait for them, apart from `init`.
+- `append`, `sync`, `repair`, `mail`, `add-witness` and `remove-witness` take turns, and a turn includes reading the input and mailing. Other commands on a log don't wait for them, apart from `init`.
 - `init` changes nothing if one of the log's files is already there with other contents.
 - Apart from `check`, commands only notice damage to a node below a peak when a proof needs that node. If that's the proof from the last root mailed, nobody is mailed. Otherwise only the witnesses who need it go without: they're named, `append` and `sync` exit with 3, and `mail` with 1.
 - `check`, `sync` and `repair` read the latest root first, and then the file as far as it goes at that moment. So a run that waited for its turn doesn't miss lines that another stored meanwhile. Text that's piped in may be older than that, and then its last entries are reported as missing.
 - Lines are accepted by the root that they give, so changing a stored hash to suit a changed line doesn't hide it. A line is only named as differing if the stored hashes prove that the root has another entry there. Otherwise the range is reported as damaged.
+- `--start` may be the count plus one, as a rotation needs. That leaves nothing to compare, so rule 7 relies on each file always being given the same N.
+- `check` compares only the file and the stored hashes. If the range was rolled back, it reports the lost entries as waiting, and `sync` then refuses to store them.
 - `sync` with a `--start` above 1 needs the hashes that cover the earlier entries, and reports damage if one of those is wrong.
 - `check` counts a missing range.mmr as damage, with exit code 1. For the other commands but `repair`, it's a file that can't be read, with 2. Hashes past the latest root, which a killed run may leave, aren't damage.
 - `repair` needs head.json and mailed.json, but not witnesses.json. It writes a whole new range.mmr beside the old one, so it needs room for both.
+- `add-witness` and `remove-witness` need head.json and witnesses.json, but not range.mmr. Only `remove-witness` needs mailed.json. They rewrite witnesses.json only if the list changes, and leave other witnesses' repeats in it. If the list can't be printed, they exit with 2, though the change is made.
+- When a witness is erased, the last root mailed stays in mailed.json, with no address. So rules 3 and 4 still go by it, even if nobody else was mailed it.
+- Only `remove-witness` makes someone start afresh. If they were taken off the list by hand and come back, even by `add-witness`, they go on from the root that they hold, and aren't mailed it again.
+- `remove-witness` changes the list before the record of mail. If it's killed in between, the person is as if taken off by hand, and running it again erases them.
+- `remove-witness` also deletes the hidden files that killed runs left in the folder, since those may have the address. An address that's only in such a file doesn't count as on record.
