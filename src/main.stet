@@ -7,6 +7,7 @@ import mailing/announce
 import mailing/config { Address, Config, Witnesses }
 import mailing/ledger { Ledger }
 import mailing/relay
+import mailing/roster
 import range/peaks { Count, Root, max_count }
 import server/mail
 import storage/audit_log { Mismatch, lines_read }
@@ -25,6 +26,7 @@ type Command =
   | check(file: cli.File?, Compare)               // compare the audit log with the stored entries
   | repair(file: cli.File?, Folder)               // rebuild the stored hashes from the audit log
   | mail(Folder)                                  // mail the latest root to those who lack it
+  | add_witness(address: Address, Folder)         // add a witness, and print the list
   | root(Folder)                                  // print the latest root
   | prove_entry(number: EntryNumber, ProveEntry)  // print an entry's inclusion proof
   | prove_since(count: Count, Folder)             // print a consistency proof from an earlier root
@@ -98,6 +100,7 @@ claim never uses files except [
   HeldStore.append,
   store.rebuild,
   Ledger.save,
+  Config.save,
 ]
 
 // The claims about the lines that were read miss none.
@@ -132,6 +135,7 @@ fn run(command: Command) -> u8 {
     :check(file, options) => check(options.dir.path(), options.start, file?.path())
     :repair(file, options) => repair(options.dir.path(), file?.path())
     :mail(options) => return mail_again(options.dir.path())
+    :add_witness(address, options) => print_witnesses(roster.add(options.dir.path(), address))
     :root(options) => io.write_stdout("{Store.open(options.dir.path()).root}\n")
     :prove_entry(number, options) => {
       log = Store.open(options.dir.path())
@@ -194,7 +198,7 @@ fn append(dir: Path, entries: Path?) -> u8 {
 
 fn open_to_append(dir: Path) -> (HeldStore, Config) {
   opened = HeldStore.open(dir)
-  setup = Config.load(dir)
+  setup = Config.load(opened.turn)
 
   // If the range was restored from an older copy, appending would fork its history.
   _ = prover.prove_consistency(opened.store, Ledger.load(opened.turn).last_mailed())
@@ -249,7 +253,8 @@ fn repair(dir: Path, file: Path?) {
 
 fn mail_again(dir: Path) -> u8 {
   through = relay.from_environment()
-  missed = announce.mail_root(HeldStore.open(dir), Config.load(dir), through)
+  log = HeldStore.open(dir)
+  missed = announce.mail_root(log, Config.load(log.turn), through)
   report_missed(missed)
   if missed.any(one => one.is_damage) { return exit_rejected }
   if missed.is_empty() { 0 } else { exit_unfinished }
@@ -259,6 +264,10 @@ fn report_missed(missed: [announce.Missed]) {
   for one in missed {
     _ = report(exit_unfinished, "{one.witness} is still due the root: {one.reason}")
   }
+}
+
+fn print_witnesses(setup: Config) {
+  io.write_stdout(setup.distinct_witnesses().map(witness => "{witness}\n").join(""))
 }
 
 fn read_input(file: Path?) -> List<u8> { io.reader_or_stdin(file).read_all() }

@@ -1073,3 +1073,103 @@ test "repair and another command at once act as if one ran after the other" with
     check_concurrent(first, second, reads: ["check -d log audit.log"])
   })
 }
+
+fn listing(names: [Str]) -> CommandResult {
+  CommandResult { stdout: names.map(name => "{name}@example.com\n").join("") }
+}
+
+fn add_witness(name: Str) -> CommandResult {
+  run_command("SMTP= add-witness -d log {name}@example.com")
+}
+
+test "an added witness gets the latest root from the next run, and nobody else does"
+    with scenarios {
+  with_log(() => {
+    grow(0, 3)
+    since = checkpoint()
+    expect add_witness("cy") == listing(["ann", "bob", "cy"])
+    expect since.outgoing_calls("MAIL").is_empty()
+
+    expect run_command(each("sync -d log --start 4", "append -d log", "mail -d log")).exit_code == 0
+    expect counts_kept(since, "cy") == [3] and since.outgoing_calls("MAIL").size == 1
+  })
+}
+
+test "add-witness goes by exact spelling, and leaves a file that lists them already"
+    with scenarios {
+  with_log(() => {
+    listed = `["bob@example.com", "ann@example.com", "bob@example.com"]`
+    write_file(
+      "log/witnesses.json",
+      `{"name": "Log", "sender": "log@example.com", "witnesses": ` + listed + "}",
+    )
+    earlier = log_files()
+    expect add_witness("ann") == listing(["bob", "ann"]) and log_files() == earlier
+    expect add_witness("Ann") == listing(["bob", "ann", "Ann"])
+  })
+}
+
+test "a witness who was taken off by hand and added again goes on from their root" with scenarios {
+  with_log(() => {
+    since = checkpoint()
+    grow(0, 2)
+    set_witnesses(["ann"])
+    grow(2, 5)
+    expect add_witness("bob") == listing(["ann", "bob"])
+    grow(5, 7)
+    expect counts_kept(since, "bob") == [2, 7]
+  })
+}
+
+const witness_commands: List<Text> = ["add-witness"]
+
+test "the list isn't changed for an address that init would refuse" with scenarios {
+  with_log(() => {
+    earlier = log_files()
+    for command in witness_commands {
+      for address in ["", "''", "bob", "'Bob <bob@example.com>'", "' bob@example.com'", "a%b@c.d"] {
+        outcome = run_command("{command} -d log {address}")
+        expect outcome.exit_code == 2 and outcome.stdout.is_empty() and log_files() == earlier
+      }
+    }
+  })
+}
+
+test "the list isn't changed in a folder with no log, even if init was begun there" with scenarios {
+  with_log(() => {
+    set_witnesses(["ann", each("bob", "cy")])
+    remove_file("log/head.json")
+    earlier = log_files()
+    for command in witness_commands {
+      expect run_command("{command} -d log bob@example.com")
+        == failed(2, `"log/head.json": no such file or folder`)
+      expect run_command("{command} -d lost bob@example.com").exit_code == 2
+      expect log_files() == earlier and read_file("lost/witnesses.json") is none
+    }
+  })
+}
+
+test "damaged settings are reported, and left as they are" with scenarios {
+  with_log(() => {
+    grow(0, 2)
+    intact = read_file("log/witnesses.json") else panic("the log has its settings")
+    (right, wrong) = each(("]", ",]"), (`{`, `{"note": 1,`), ("ann@example.com", "ann"))
+    write_file("log/witnesses.json", intact.replace(right, wrong))
+    earlier = log_files()
+    for command in witness_commands {
+      outcome = run_command("{command} -d log bob@example.com")
+      expect outcome.exit_code == 1 and outcome.stderr.contains("witnesses.json is damaged")
+      expect outcome.stdout.is_empty() and log_files() == earlier
+    }
+  })
+}
+
+test "whatever fails, a witness is added or the list is as it was" with scenarios {
+  with_log(() => check_all_or_nothing("add-witness -d log cy@example.com"))
+}
+
+test "two witnesses who are added at once are both listed" with scenarios {
+  with_log(() => {
+    check_concurrent("add-witness -d log cy@example.com", "add-witness -d log dee@example.com")
+  })
+}

@@ -142,7 +142,7 @@ pub fn mail_root(log: HeldStore, setup: Config, relay: mail.Relay) -> List<Misse
   claim never uses network except [mail.Session.send, mail.Session.close]
 
   earlier = Ledger.load(log.turn)
-  due = Set.of(setup.witnesses).keys().filter(witness => earlier.is_due(witness, log.store.root))
+  due = setup.distinct_witnesses().filter(witness => earlier.is_due(witness, log.store.root))
 
   // Without this step, the claim about each witness takes a long search.
   prove every witness in setup.witnesses { not earlier.is_due(witness, root) or due.has(witness) }

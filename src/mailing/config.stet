@@ -4,7 +4,7 @@ pub module
 import io
 import json { Json }
 import smtp
-import storage/folder { Damaged }
+import storage/folder { Damaged, Turn }
 
 const config_file = "witnesses.json"
 
@@ -18,9 +18,15 @@ pub Config is Json { is_saved = true }
 // The name and contents of its file.
 pub fn Config.new_file(self) -> (Text, Text) { (config_file, folder.encode(self)) }
 
-// A misspelled field is reported by its name.
-pub fn Config.load(dir: Path) -> Config fails io.Error | Damaged {
-  json.decode_strict<Config>(io.read("{dir}/{config_file}")) catch json.Error(e) {
+// A misspelled field is reported by its name. A list from before the turn could still have someone
+// who has been removed since.
+pub fn Config.load(turn: Turn) -> Config fails io.Error | Damaged {
+  json.decode_strict<Config>(io.read("{turn.dir}/{config_file}")) catch json.Error(e) {
     fail Damaged { file: config_file, problem: "{e}" }
   }
 }
+
+pub fn Config.save(self, turn: Turn) fails io.Error { turn.save(config_file, self) }
+
+// The witnesses in the list's order, without repeats.
+pub fn Config.distinct_witnesses(self) -> List<Address> { Set.of(@witnesses).keys() }

@@ -62,7 +62,7 @@ pub fn Store.open(dir: Path) -> Store fails io.Error | Damaged {
   Store { nodes, root, range }
 }
 
-fn latest_root(dir: Path) -> Root {
+pub fn latest_root(dir: Path) -> Root fails io.Error | Damaged {
   root = folder.load<Head>(dir, head_file).root
   io.sync(dir)  // A run may have died just after replacing the head.
   root
