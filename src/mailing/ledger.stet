@@ -9,9 +9,17 @@ import storage/folder { Damaged, Turn }
 const ledger_file = "mailed.json"
 const empty_root: Root = Range.new().root()
 
-// For each address, the roots that may be the latest one it was mailed. That's one root, unless the
-// fate of some mail is unknown. An address stays here after it's taken off the list of witnesses.
-pub type Ledger { pub readonly latest: Map<Text, List<Root>> }
+pub type Ledger {
+  // For each address, the roots that may be the latest one it was mailed. That's one root, unless
+  // the fate of some mail is unknown. An address stays here until it's erased, even if it's taken
+  // off the list of witnesses.
+  pub readonly latest: Map<Text, List<Root>>,
+
+  // The last root that had been mailed when an address was last erased. Nobody else may have had
+  // it, and the log still mustn't go back on it.
+  pub readonly at_last_erasure: Root? = none,
+}
+
 pub Ledger is Json { is_saved = true }
 
 // The name and contents of an empty ledger's file.
@@ -61,6 +69,7 @@ pub fn Ledger.last_mailed(self) -> Root {
   claim if @is_within(0) { result == empty_root } else { @has(result) }
 
   var last = empty_root
+  if @at_last_erasure is some(root) and root.count > last.count { last = root }
   for _, roots in @latest {
     for root in roots {
       if root.count > last.count { last = root }
@@ -70,14 +79,14 @@ pub fn Ledger.last_mailed(self) -> Root {
   last
 }
 
-// Whether this root is on record for anyone.
+// Whether this root is on record.
 pub spec fn Ledger.has(self, root: Root) -> Bool {
-  any _, roots in @latest { roots.has(root) }
+  @at_last_erasure == root or any _, roots in @latest { roots.has(root) }
 }
 
 // Whether no root on record is for more entries than this.
 pub spec fn Ledger.is_within(self, count: Int) -> Bool {
-  every _, roots in @latest {
+  (@at_last_erasure else empty_root).count <= count and every _, roots in @latest {
     every root in roots { root.count <= count }
   }
 }
@@ -101,6 +110,12 @@ pub fn Ledger.record_accepted(edit self, witness: Str, root: Root) {
   claim @differs_only_for(witness, old self)
 
   @latest[witness] = [root]
+}
+
+// Forgets the address, so that its owner would start again as a new witness.
+pub fn Ledger.erase(edit self, witness: Str) {
+  @at_last_erasure = @last_mailed()
+  @latest.retain((address, _) => address != witness)
 }
 
 pub spec fn Ledger.differs_only_for(self, witness: Str, earlier: Ledger) -> Bool {
