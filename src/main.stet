@@ -27,6 +27,7 @@ type Command =
   | repair(file: cli.File?, Folder)               // rebuild the stored hashes from the audit log
   | mail(Folder)                                  // mail the latest root to those who lack it
   | add_witness(address: Address, Folder)         // add a witness, and print the list
+  | remove_witness(address: Address, Folder)      // erase a witness, and print the list
   | root(Folder)                                  // print the latest root
   | prove_entry(number: EntryNumber, ProveEntry)  // print an entry's inclusion proof
   | prove_since(count: Count, Folder)             // print a consistency proof from an earlier root
@@ -90,7 +91,7 @@ const exit_unfinished: u8 = 3
 claim never uses network except [announce.mail_root]
 
 // Nothing else changes the record of mail, or the range.
-claim never uses Ledger.save except [announce.mail_root]
+claim never uses Ledger.save except [announce.mail_root, roster.remove]
 
 claim never uses files except [
   files.read,
@@ -117,6 +118,7 @@ fn main() -> u8 {
       TooFew(e) => report(exit_trouble, "there's no entry {e.wanted} under the root for {e.count}")
       LateStart(e) =>
         report(exit_trouble, "--start is {e.start}, but the next entry is {e.count + 1}")
+      roster.Refusal(e) => report(exit_trouble, "{e}")
       settings.Invalid(e) => report(exit_trouble, "{e}")
       error.Error(e) => report(exit_trouble, "{e}")
       io.Error(e) => report(exit_trouble, "{e}")
@@ -136,6 +138,7 @@ fn run(command: Command) -> u8 {
     :repair(file, options) => repair(options.dir.path(), file?.path())
     :mail(options) => return mail_again(options.dir.path())
     :add_witness(address, options) => print_witnesses(roster.add(options.dir.path(), address))
+    :remove_witness(address, options) => print_witnesses(roster.remove(options.dir.path(), address))
     :root(options) => io.write_stdout("{Store.open(options.dir.path()).root}\n")
     :prove_entry(number, options) => {
       log = Store.open(options.dir.path())

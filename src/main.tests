@@ -1121,7 +1121,7 @@ test "a witness who was taken off by hand and added again goes on from their roo
   })
 }
 
-const witness_commands: List<Text> = ["add-witness"]
+const witness_commands: List<Text> = ["add-witness", "remove-witness"]
 
 test "the list isn't changed for an address that init would refuse" with scenarios {
   with_log(() => {
@@ -1171,5 +1171,147 @@ test "whatever fails, a witness is added or the list is as it was" with scenario
 test "two witnesses who are added at once are both listed" with scenarios {
   with_log(() => {
     check_concurrent("add-witness -d log cy@example.com", "add-witness -d log dee@example.com")
+  })
+}
+
+fn remove_witness(name: Str) -> CommandResult {
+  run_command("SMTP= remove-witness -d log {name}@example.com")
+}
+
+fn is_in_log_files(name: Str) -> Bool {
+  log_files().any(file => file is some(bytes) and bytes.contains("\"{name}@example.com\""))
+}
+
+test "add-witness and remove-witness give the ticket's answers" with scenarios {
+  payroll_at_2 = "2:ed819f569656ea3259055e8fda27450a26d80d0348ad3bfe25e366d58e110ad4"
+  with_tool(() => {
+    write_file("log/head.json", `{"root": "` + payroll_at_5 + `"}`)
+    write_file(
+      "log/mailed.json",
+      """
+        \{"latest": \{
+          "ann@example.org": ["{payroll_at_5}"],
+          "bob@example.org": ["{payroll_at_3}"],
+          "dee@example.org": ["{payroll_at_2}"]
+        }}
+        """,
+    )
+    write_file(
+      "log/witnesses.json",
+      """
+        \{
+          "name": "Payroll",
+          "sender": "audit@example.com",
+          "witnesses": ["bob@example.org", "ann@example.org", "bob@example.org"]
+        }
+        """,
+    )
+    expect run_command("repair -d log", input: payroll).stdout == "{payroll_at_5}\n"
+
+    steps: List<(Str, Str, Int, Str)> = [
+      ("add", "cy", 0, "bob@example.org\nann@example.org\ncy@example.org\n"),
+      ("add", "ann", 0, "bob@example.org\nann@example.org\ncy@example.org\n"),
+      ("remove", "bob", 0, "ann@example.org\ncy@example.org\n"),
+      ("remove", "bob", 2, ""),
+      ("remove", "dee", 0, "ann@example.org\ncy@example.org\n"),
+      ("remove", "cy", 0, "ann@example.org\n"),
+      ("remove", "ann", 2, ""),
+    ]
+
+    for (verb, name, exit_code, stdout) in steps {
+      outcome = run_command("{verb}-witness -d log {name}@example.org")
+      expect outcome.exit_code == exit_code and outcome.stdout == stdout
+    }
+  })
+}
+
+test "a removed witness is erased, gets no more mail, and comes back as a new one" with scenarios {
+  with_log(() => {
+    grow(0, 2)
+    since = checkpoint()
+    expect remove_witness("bob") == listing(["ann"])
+    expect run_command("mail -d log") == CommandResult {}
+    expect since.outgoing_calls("MAIL").is_empty() and not is_in_log_files("bob")
+
+    count = each(2, 5)
+    grow(2, count)
+    expect inbox(since, "bob").is_empty() and not is_in_log_files("bob")
+    expect add_witness("bob") == listing(["ann", "bob"])
+    expect run_command("mail -d log") == CommandResult {}
+    expect counts_kept(since, "bob") == [count]
+  })
+}
+
+test "an unknown address or the only witness isn't removed, and nothing changes" with scenarios {
+  with_log(() => {
+    grow(0, 2)
+    set_witnesses(["ann", "ann"])
+    earlier = log_files()
+    expect remove_witness("ann") == failed(2, "ann@example.com is the only witness left")
+    for name in ["Ann", "Bob", "log"] {
+      expect remove_witness(name) == failed(2, "{name}@example.com is neither listed nor on record")
+    }
+
+    expect log_files() == earlier
+  })
+}
+
+test "the log's name and sender stay, even if they have the removed address" with scenarios {
+  with_tool(() => {
+    options = "--name bob@example.com --witness ann@example.com --witness bob@example.com"
+    expect run_command("init -d log --from bob@example.com {options}") == CommandResult {}
+    expect remove_witness("bob") == listing(["ann"])
+    since = checkpoint()
+    grow(0, 1)
+    [call] = since.outgoing_calls("MAIL") else panic("only Ann is mailed")
+    expect call.header("from") == "bob@example.com"
+    expect call.header("subject") == "bob@example.com: root for 1 entry"
+  })
+}
+
+test "nobody is removed while the record of mail is damaged or lost" with scenarios {
+  with_log(() => {
+    grow(0, 2)
+    is_lost = each(false, true)
+    if is_lost { remove_file("log/mailed.json") } else { write_file("log/mailed.json", "[") }
+    earlier = log_files()
+    expect remove_witness("bob").exit_code == if is_lost { 2 } else { 1 }
+    expect log_files() == earlier
+  })
+}
+
+test "witnesses can be changed while the range is lost" with scenarios {
+  with_log(() => {
+    grow(0, 2)
+    remove_file("log/range.mmr")
+    expect add_witness("cy") == listing(["ann", "bob", "cy"])
+    expect remove_witness("bob") == listing(["ann", "cy"])
+  })
+}
+
+test "a root that only a removed witness was mailed still can't be gone back on" with scenarios {
+  with_log(() => {
+    grow(0, 3)
+    old_head = read_file("log/head.json") else panic("the log has a head")
+    set_witnesses(["bob"])
+    grow(3, 5)
+    expect add_witness("cy").exit_code == 0 and remove_witness("bob") == listing(["cy"])
+
+    // Neither a second erasure nor a failed mail loses it.
+    expect remove_witness("ann") == listing(["cy"])
+    set_peer("smtp", RelayState.refusing.response)
+    expect run_command("mail -d log").exit_code == 3
+    set_peer("smtp", :ok)
+
+    write_file("log/head.json", old_head)
+    since = checkpoint()
+    for command in ["mail -d log", "append -d log", "sync -d log --start 4"] {
+      expect run_command(command, input: "forged\n")
+        == failed(1, "range.mmr is damaged: it has 3 entries, but it has had 5")
+    }
+
+    expect run_command("repair -d log", input: lines(0, 5))
+      == failed(1, "head.json is damaged: it has 3 entries, but a root for 5 was mailed")
+    expect since.outgoing_calls("MAIL").is_empty()
   })
 }

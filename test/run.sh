@@ -34,7 +34,8 @@ root=$(cat out)
 "$PROGRAM" prove-entry -d log 1 > proof
 for command in 'prove-entry -d log 1' 'prove-since -d log 0' 'root -d log' 'verify --first mail' \
     "verify-entry proof entry --root $root" 'check -d log entry' 'repair -d log entry' \
-    "verify-log --root $root entry" 'add-witness -d log bob@example.com'; do
+    "verify-log --root $root entry" 'add-witness -d log bob@example.com' \
+    'remove-witness -d log bob@example.com'; do
   expect_exit 2 sh -c "\"\$PROGRAM\" $command > /dev/full"
   expect_text err 'root-witness: "standard output": the disk is full'
 done
