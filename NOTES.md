@@ -40,4 +40,4 @@
 - When a witness is erased, the last root mailed stays in mailed.json, with no address. So rules 3 and 4 still go by it, even if nobody else was mailed it.
 - Only `remove-witness` makes someone start afresh. If they were taken off the list by hand and come back, even by `add-witness`, they go on from the root that they hold, and aren't mailed it again.
 - `remove-witness` changes the list before the record of mail. If it's killed in between, the person is as if taken off by hand, and running it again erases them.
-- `remove-witness` also deletes the hidden files that killed runs left in the folder, since those may have the address. An address that's only in such a file doesn't count as on record.
+- `remove-witness` also deletes the hidden copies of witnesses.json and mailed.json that killed runs left, since those may have the address. An address that's only in such a file doesn't count as on record.

@@ -102,6 +102,7 @@ claim never uses files except [
   store.rebuild,
   Ledger.save,
   Config.save,
+  folder.Turn.remove_leftovers,
 ]
 
 // The claims about the lines that were read miss none.

@@ -2,7 +2,7 @@
 import server/scenarios {
   Behavior, PeerResponse, set_peer_behavior, start_command, Checkpoint, checkpoint,
   mail_relay_address, set_peer, read_file, CommandResult, check_all_or_nothing, check_concurrent,
-  read_file_bytes, remove_file, set_disk_fault, run_command, write_file,
+  read_file_bytes, remove_file, set_disk_fault, run_command, write_file, main_host, power_loss,
 }
 import tasks
 import range/hashing { leaf_hash }
@@ -1178,8 +1178,9 @@ fn remove_witness(name: Str) -> CommandResult {
   run_command("SMTP= remove-witness -d log {name}@example.com")
 }
 
-fn is_in_log_files(name: Str) -> Bool {
-  log_files().any(file => file is some(bytes) and bytes.contains("\"{name}@example.com\""))
+// Whether any file has the address, even a hidden one.
+fn is_on_disk(name: Str) -> Bool {
+  main_host().edit_disk(disk => disk.files.any((_, bytes) => bytes.contains("{name}@example.com")))
 }
 
 test "add-witness and remove-witness give the ticket's answers" with scenarios {
@@ -1231,11 +1232,11 @@ test "a removed witness is erased, gets no more mail, and comes back as a new on
     since = checkpoint()
     expect remove_witness("bob") == listing(["ann"])
     expect run_command("mail -d log") == CommandResult {}
-    expect since.outgoing_calls("MAIL").is_empty() and not is_in_log_files("bob")
+    expect since.outgoing_calls("MAIL").is_empty() and not is_on_disk("bob")
 
     count = each(2, 5)
     grow(2, count)
-    expect inbox(since, "bob").is_empty() and not is_in_log_files("bob")
+    expect inbox(since, "bob").is_empty() and not is_on_disk("bob")
     expect add_witness("bob") == listing(["ann", "bob"])
     expect run_command("mail -d log") == CommandResult {}
     expect counts_kept(since, "bob") == [count]
@@ -1313,5 +1314,94 @@ test "a root that only a removed witness was mailed still can't be gone back on"
     expect run_command("repair -d log", input: lines(0, 5))
       == failed(1, "head.json is damaged: it has 3 entries, but a root for 5 was mailed")
     expect since.outgoing_calls("MAIL").is_empty()
+  })
+}
+
+test "what a killed mail leaves behind is erased, even for someone not on record" with scenarios {
+  with_log(() => {
+    grow(0, 2)
+    expect add_witness("cy").exit_code == 0 and is_on_disk("cy")
+    _ = simulate(() => run_command("mail -d log"))
+    expect remove_witness("cy") == listing(["ann", "bob"])
+    expect not is_on_disk("cy")
+  })
+}
+
+test "what a killed add-witness leaves behind is erased, even for someone not listed"
+    with scenarios {
+  with_log(() => {
+    grow(0, 2)
+    _ = simulate(() => add_witness("cy"))
+    set_witnesses(["ann"])
+    expect remove_witness("bob") == listing(["ann"])
+    expect not is_on_disk("bob")
+  })
+}
+
+test "whatever fails, a witness can still follow their mail, or can be erased" with scenarios {
+  with_log(() => {
+    since = checkpoint()
+    grow(0, 2)
+    write_file("log/.mailed.json.3273f61e06acccac.saving~", "bob@example.com")
+    outcome = simulate(() => remove_witness("bob"))
+    if outcome.exit_code == 0 { expect not is_on_disk("bob") }
+    is_listed = (read_file("log/witnesses.json") else panic("it has settings")).contains("bob@")
+
+    grow(2, 5)
+    expect counts_kept(since, "ann") == [2, 5]
+    expect counts_kept(since, "bob") == if is_listed { [2, 5] } else { [2] }
+    if is_on_disk("bob") { expect remove_witness("bob") == listing(["ann"]) }
+    expect not is_on_disk("bob")
+  })
+}
+
+test "remove-witness leaves the operator's own files" with scenarios {
+  with_log(() => {
+    names = ["log/audit.log", "log/witnesses.json~", "log/.witnesses.json.swp"]
+    for name in names { write_file(name, "bob@example.com signed in") }
+    expect remove_witness("bob") == listing(["ann"])
+    for name in names { expect read_file(name) == "bob@example.com signed in" }
+  })
+}
+
+test "a power cut doesn't bring back a removed witness" with scenarios {
+  with_log(() => {
+    grow(0, 2)
+    expect remove_witness("bob") == listing(["ann"])
+    power_loss()
+    expect not is_on_disk("bob") and is_on_disk("ann")
+  })
+}
+
+test "a removal and another command at once act as if one ran after the other" with scenarios {
+  with_log(() => {
+    grow_past_mail(2, 3)
+    write_file("new", lines(3, 5))
+    removal = "remove-witness -d log bob@example.com"
+    other = each(
+      "append -d log new",
+      "mail -d log",
+      "add-witness -d log cy@example.com",
+      "remove-witness -d log ann@example.com",
+    )
+
+    (first, second) = each((removal, other), (other, removal))
+    check_concurrent(first, second)
+  })
+}
+
+test "a run that waited for its turn doesn't mail someone who was removed meanwhile"
+    with scenarios {
+  with_log(() => {
+    grow_past_mail(2, 3)
+    since = checkpoint()
+    command = each("mail -d log", "append -d log", "sync -d log --start 4")
+    outcomes = simulate(only: [], () => tasks.map_index(2, at => {
+      outcome = if at == 0 { run_command(command) } else { remove_witness("bob") }
+      (outcome.exit_code, inbox(since, "bob").size)
+    }))
+
+    expect outcomes.all(((exit_code, _)) => exit_code == 0)
+    expect inbox(since, "bob").size == outcomes[1].1 and not is_on_disk("bob")
   })
 }

@@ -6,7 +6,7 @@ import json { Json }
 import smtp
 import storage/folder { Damaged, Turn }
 
-const config_file = "witnesses.json"
+pub const config_file = "witnesses.json"
 
 pub type Address = Text where smtp.Address.parse(it) is not none, "must be an email address"
 pub type Witnesses = List<Address> where it.size > 0, "must name at least one witness"

@@ -6,7 +6,7 @@ import json { Json }
 import range/peaks { Range, Root }
 import storage/folder { Damaged, Turn }
 
-const ledger_file = "mailed.json"
+pub const ledger_file = "mailed.json"
 const empty_root: Root = Range.new().root()
 
 pub type Ledger {

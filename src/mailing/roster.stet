@@ -4,8 +4,8 @@ pub module
 import io
 import storage/folder { Damaged, Turn }
 import storage/store
-import ./config { Address, Config, Witnesses }
-import ./ledger { Ledger }
+import ./config { Address, Config, Witnesses, config_file }
+import ./ledger { Ledger, ledger_file }
 
 // Why an address can't be removed.
 pub type Refusal = unknown(Address) | only_witness(Address)
@@ -41,6 +41,9 @@ pub fn remove(dir: Path, witness: Address) -> Config fails io.Error | Damaged | 
   if not is_listed and not is_on_record { fail Refusal.unknown(witness) }
   witnesses = Witnesses.of(earlier.witnesses.filter(other => other != witness))
     else fail Refusal.only_witness(witness)
+
+  // These may have the address, even if the files that they're copies of don't.
+  turn.remove_leftovers([config_file, ledger_file])
 
   // The list goes first. Otherwise a crash could leave a witness whose next mail has no proof from
   // the root that they hold.

@@ -1,6 +1,7 @@
 // The folder that holds a log's files.
 pub module
 
+import file_trees
 import io
 import json { Json }
 
@@ -27,6 +28,16 @@ pub fn load<T: Json + Owned>(dir: Path, name: Str) -> T fails io.Error | Damaged
 // After a crash, the file has its old value or its new one.
 pub fn Turn.save<T: Json>(self, name: Str, value: T) fails io.Error {
   io.save("{@dir}/{name}", encode(value))
+}
+
+// Deletes the hidden copies of these files that were being saved when a run was killed. Unlike
+// `file_changes.remove_temps`, it fails if one can't be deleted.
+pub fn Turn.remove_leftovers(self, files: [Str]) fails io.Error {
+  for name in io.list_names(@dir) {
+    if file_trees.is_unfinished(name) and files.any(file => name.starts_with(".{file}.")) {
+      io.remove("{@dir}/{name}")
+    }
+  }
 }
 
 // Makes a new log's files, from their names and contents. It changes nothing if any is there with
