@@ -90,7 +90,14 @@ const exit_unfinished: u8 = 3
 // No mail goes around the checks in `mail_root`.
 claim never uses network except [announce.mail_root]
 
-// Nothing else changes the record of mail, or the range.
+// Mail goes by the list as it was read during the turn.
+claim before announce.mail_root(_, setup, _) {
+  last Config.load returned listed and listed == setup
+}
+
+// Nothing else changes the witnesses, the record of mail, or the range.
+claim never uses Config.save except [roster.add, roster.remove]
+claim never uses folder.Turn.remove_leftovers except [roster.remove]
 claim never uses Ledger.save except [announce.mail_root, roster.remove]
 
 claim never uses files except [

@@ -79,7 +79,10 @@ spec fn is_up_to_date(now: Ledger, earlier: Ledger, root: Root) -> Bool {
     every held in now.may_hold(witness) { held == root or earlier.may_hold(witness).has(held) }
   }
 
-  has_each_mail and forgets_nothing and adds_no_other
+  has_each_mail
+    and forgets_nothing
+    and adds_no_other
+    and now.at_last_erasure == earlier.at_last_erasure
 }
 
 spec fn is_listed(witness: Str, missed: [Missed]) -> Bool {

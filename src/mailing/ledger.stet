@@ -67,6 +67,9 @@ pub fn Ledger.is_due(self, witness: Str, root: Root) -> Bool {
 pub fn Ledger.last_mailed(self) -> Root {
   claim @is_within(result.count)
   claim if @is_within(0) { result == empty_root } else { @has(result) }
+  claim if @at_last_erasure is some(root) and root.count > 0 and @is_within(root.count) {
+    result == root
+  }
 
   var last = empty_root
   if @at_last_erasure is some(root) and root.count > last.count { last = root }
@@ -97,7 +100,7 @@ pub fn Ledger.record_attempt(edit self, witness: Str, root: Root) {
     @may_hold(witness).has(held) == (held == root or (old self).may_hold(witness).has(held))
   }
 
-  claim @differs_only_for(witness, old self)
+  claim @differs_only_for(witness, old self) and @at_last_erasure == old @at_last_erasure
 
   var roots = @may_hold(witness)
   roots.push_unique(root)
@@ -107,15 +110,24 @@ pub fn Ledger.record_attempt(edit self, witness: Str, root: Root) {
 // Records that the relay took the mail of this root for the witness.
 pub fn Ledger.record_accepted(edit self, witness: Str, root: Root) {
   claim @may_hold(witness) == [root] and not @is_due(witness, root)
-  claim @differs_only_for(witness, old self)
+  claim @differs_only_for(witness, old self) and @at_last_erasure == old @at_last_erasure
 
   @latest[witness] = [root]
 }
 
 // Forgets the address, so that its owner would start again as a new witness.
 pub fn Ledger.erase(edit self, witness: Str) {
+  claim @has_erased(witness, old self)
+
   @at_last_erasure = @last_mailed()
   @latest.retain((address, _) => address != witness)
+}
+
+// Whether this address is all that has been forgotten since `earlier`.
+pub spec fn Ledger.has_erased(self, witness: Str, earlier: Ledger) -> Bool {
+  not @latest.has(witness)
+    and @differs_only_for(witness, earlier)
+    and @last_mailed() == earlier.last_mailed()
 }
 
 pub spec fn Ledger.differs_only_for(self, witness: Str, earlier: Ledger) -> Bool {

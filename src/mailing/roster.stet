@@ -2,6 +2,7 @@
 pub module
 
 import io
+import range/peaks { Root }
 import storage/folder { Damaged, Turn }
 import storage/store
 import ./config { Address, Config, Witnesses, config_file }
@@ -21,6 +22,16 @@ pub Refusal is Shown {
 
 // Puts the address at the end of the list, unless it's there already. Returns the new settings.
 pub fn add(dir: Path, witness: Address) -> Config fails io.Error | Damaged {
+  claim never uses files except [files.read, io.lock, io.sync, Config.save]
+  claim before Config.save(saved, _) {
+    last Config.load returned earlier
+      and not earlier.witnesses.has(witness)
+      and saved.witnesses == earlier.witnesses + [witness]
+      and has_same_name_and_sender(saved, earlier)
+  }
+
+  claim if succeeds { is_current(result) and result.witnesses.has(witness) }
+
   turn = take_turn_at_log(dir)
   var setup = Config.load(turn)
   if not setup.witnesses.has(witness) {
@@ -33,6 +44,60 @@ pub fn add(dir: Path, witness: Address) -> Config fails io.Error | Damaged {
 
 // Takes the address off the list, and out of the record of mail. Returns the new settings.
 pub fn remove(dir: Path, witness: Address) -> Config fails io.Error | Damaged | Refusal {
+  claim never uses files except [
+    files.read,
+    io.lock,
+    io.sync,
+    Turn.remove_leftovers,
+    Config.save,
+    Ledger.save,
+  ]
+
+  // Nothing is lost but this address.
+  claim before Config.save(saved, _) {
+    last Config.load returned earlier
+      and saved.witnesses == earlier.witnesses.filter(other => other != witness)
+      and has_same_name_and_sender(saved, earlier)
+  }
+
+  claim before Ledger.save(saved, _) {
+    last Ledger.load returned earlier and saved.has_erased(witness, earlier)
+  }
+
+  // So nobody else is mailed again, or passed over.
+  claim before Ledger.save(saved, _) {
+    last Ledger.load returned earlier and every other: Text {
+      every root: Root {
+        other == witness or saved.is_due(other, root) == earlier.is_due(other, root)
+      }
+    }
+  }
+
+  // Nobody is forgotten while they can still be mailed.
+  claim before Ledger.save(_, _) {
+    any setup: Config { is_current(setup) and not setup.witnesses.has(witness) }
+  }
+
+  claim if succeeds {
+    is_current(result)
+      and not result.witnesses.has(witness)
+      and Turn.remove_leftovers returned _
+      and last Ledger.load returned earlier
+      and (not earlier.latest.has(witness) or Ledger.save returned _)
+  }
+
+  // It refuses only the last witness or a stranger, and then changes nothing.
+  claim if fails Refusal(_) {
+    last Config.load returned listed
+      and last Ledger.load returned record
+      and (listed.witnesses.all(other => other == witness)
+        or not (listed.witnesses.has(witness) or record.latest.has(witness)))
+  }
+
+  claim if fails Refusal(_) {
+    Turn.remove_leftovers never called and Config.save never called and Ledger.save never called
+  }
+
   turn = take_turn_at_log(dir)
   earlier = Config.load(turn)
   var mailed = Ledger.load(turn)
@@ -55,6 +120,19 @@ pub fn remove(dir: Path, witness: Address) -> Config fails io.Error | Damaged | 
   }
 
   setup
+}
+
+spec fn has_same_name_and_sender(setup: Config, earlier: Config) -> Bool {
+  setup.name == earlier.name and setup.sender == earlier.sender
+}
+
+// Whether these are the settings that were last saved, or else those that were read.
+spec fn is_current(setup: Config) -> Bool {
+  if Config.save called {
+    last Config.save(saved, _) returned _ and saved == setup
+  } else {
+    last Config.load returned earlier and earlier == setup
+  }
 }
 
 // A folder has no log until it has a root, even if an unfinished `init` has left its settings.

@@ -33,12 +33,22 @@ pub fn Turn.save<T: Json>(self, name: Str, value: T) fails io.Error {
 // Deletes the hidden copies of these files that were being saved when a run was killed. Unlike
 // `file_changes.remove_temps`, it fails if one can't be deleted.
 pub fn Turn.remove_leftovers(self, files: [Str]) fails io.Error {
+  claim before io.remove(path) {
+    any name: Text {
+      path == file_in(@dir, name) and name.starts_with(".") and file_trees.is_unfinished(name)
+    }
+  }
+
+  claim never uses files except [files.read, io.remove]
+
   for name in io.list_names(@dir) {
     if file_trees.is_unfinished(name) and files.any(file => name.starts_with(".{file}.")) {
-      io.remove("{@dir}/{name}")
+      io.remove(file_in(@dir, name))
     }
   }
 }
+
+fn file_in(dir: Path, name: Str) -> Path { "{dir}/{name}" }
 
 // Makes a new log's files, from their names and contents. It changes nothing if any is there with
 // other contents, so it can finish what a crash left, but can't wipe a log that has begun.
