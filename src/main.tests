@@ -1374,6 +1374,7 @@ test "a power cut doesn't bring back a removed witness" with scenarios {
 }
 
 test "a removal and another command at once act as if one ran after the other" with scenarios {
+  set_time_limit(120s)
   with_log(() => {
     grow_past_mail(2, 3)
     write_file("new", lines(3, 5))

@@ -5,6 +5,7 @@ The hashing here follows README.md, and shares nothing with the program.
 """
 import email
 import hashlib
+import json
 import os
 import random
 import socketserver
@@ -151,6 +152,22 @@ run("check", "-d", "log", "audit.log", exit_code=1, error=b"range.mmr is damaged
 assert run("sync", "-d", "log", "audit.log") == f"{latest}\n"
 assert run("repair", "-d", "log", stdin=read("audit.log")) == f"{latest}\n"
 assert read("log/range.mmr") == intact and len(inbox) == 4
+
+# The only witness who has the latest root is erased, and the next one's mail has a proof from it.
+assert run("add-witness", "-d", "log", "bob@example.com") == "ann@example.com\nbob@example.com\n"
+assert run("remove-witness", "-d", "log", "ann@example.com") == "bob@example.com\n"
+assert not any(b"ann@example.com" in read(f"log/{name}") for name in os.listdir("log"))
+newest = append([b"after ann left"])
+assert len(inbox) == 5 and proofs_in(inbox[4]) == [(root_of([]), newest), (latest, newest)]
+
+# A long list, with everyone on record.
+crowd = [f"w{number}@example.com" for number in range(100_000)]
+settings = {"name": "Log", "sender": "log@example.com", "witnesses": crowd + crowd}
+write("log/witnesses.json", json.dumps(settings).encode())
+write("log/mailed.json", json.dumps({"latest": {one: [newest] for one in crowd}}).encode())
+assert run("add-witness", "-d", "log", "cy@example.com").split() == crowd + ["cy@example.com"]
+assert run("remove-witness", "-d", "log", crowd[0]).split() == crowd[1:] + ["cy@example.com"]
+assert json.loads(read("log/mailed.json"))["latest"] == {one: [newest] for one in crowd[1:]}
 
 # Runs overlap, and some are killed, while a file grows in pieces that end anywhere in a line.
 run("init", "-d", "busy", "--from", "log@example.com", "--witness", "ann@example.com")
