@@ -1,7 +1,7 @@
 # Notes
 
 ## Open questions about the spec
-- **Should `remove-witness` also erase copies that the operator made?** An editor may leave a backup such as `witnesses.json~` in the log's folder. Rule 10 is taken to cover only the files that this tool writes, since deleting someone else's can't be undone. The README tells the operator to look for them.
+None.
 
 ## Rules that must always hold
 1. The peaks are exactly the set bits of the entry count, and get strictly lower from left to right.
@@ -13,7 +13,7 @@
 7. However often `sync` is repeated, killed or run simultaneously on a growing log, no line is stored twice, skipped or half written.
 8. None of `check`, `sync`, `repair` and `verify-log` accepts a file in which a line that it should compare was changed or is missing.
 9. After `repair`, the root is as before, and every proof is what it would have been without the damage.
-10. Once `remove-witness` succeeds, that person gets no more mail, and no file in the folder has their address as a witness, until they're added again.
+10. Once `remove-witness` succeeds, that person gets no more mail, and no file that this tool wrote in the folder has their address as a witness, until they're added again.
 11. Neither `add-witness` nor `remove-witness` changes the root or any entry's proof, or which of the other witnesses are due a mail.
 
 ## Other rules
@@ -40,4 +40,4 @@
 - When a witness is erased, the last root mailed stays in mailed.json, with no address. So rules 3 and 4 still go by it, even if nobody else was mailed it.
 - Only `remove-witness` makes someone start afresh. If they were taken off the list by hand and come back, even by `add-witness`, they go on from the root that they hold, and aren't mailed it again.
 - `remove-witness` changes the list before the record of mail. If it's killed in between, the person is as if taken off by hand, and running it again erases them.
-- `remove-witness` also deletes the hidden copies of witnesses.json and mailed.json that killed runs left, since those may have the address. An address that's only in such a file doesn't count as on record.
+- `remove-witness` also deletes the hidden copies of witnesses.json and mailed.json that killed runs left, since those may have the address. An address that's only in such a file doesn't count as on record. The operator's own copies are left alone.
