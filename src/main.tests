@@ -1406,3 +1406,65 @@ test "a run that waited for its turn doesn't mail someone who was removed meanwh
     expect inbox(since, "bob").size == outcomes[1].1 and not is_on_disk("bob")
   })
 }
+
+test "a folder whose path ends in /. gives the ticket's answers" with scenarios {
+  at_1 = "1:e0ac33b6574f9bea3bb862f51e9cf6122eec5066cb1f5319edfba80248ca68da"
+  at_4 = "4:a67e7a0cb33289af11c2714abfcf4dd61f3749f9a9384c567ff297acad7624f2"
+  at_6 = "6:b81720072849c455ae0f88bd98f25a4e08959ed9797d951cbc6d52d34b07d4d6"
+  with_tool(() => {
+    write_file("log/head.json", `{"root": "` + at_6 + `"}`)
+    write_file(
+      "log/mailed.json",
+      "\{\"latest\": \{\"ann@example.org\": [\"{at_6}\"], \"bob@example.org\": [\"{at_4}\"]}}",
+    )
+    write_file(
+      "log/witnesses.json",
+      `{"name": "Payroll", "sender": "audit@example.com", `
+        + `"witnesses": ["ann@example.org", "bob@example.org"]}`,
+    )
+    write_file("log/witnesses.json~", "bob@example.org\n")
+    write_file(
+      "audit.log",
+      "ann signed in\nann paid 5\nbob signed in\nbob paid 9000\n\nann signed out\ncy signed in\n",
+    )
+
+    steps: List<(Text, Int, Text)> = [
+      ("repair -d log/. audit.log", 0, "{at_6}\n"),
+      ("check -d log audit.log", 0, "matches {at_6}, 1 waiting\n"),
+      (
+        "add-witness -d ./log/./. cy@example.org",
+        0,
+        "ann@example.org\nbob@example.org\ncy@example.org\n",
+      ),
+      ("remove-witness -d log//. bob@example.org", 0, "ann@example.org\ncy@example.org\n"),
+      ("verify-log --root {at_1} log/witnesses.json~", 0, "matches {at_1}\n"),
+      ("add-witness -d nowhere/. cy@example.org", 2, ""),
+      ("init -d new/. --from audit@example.com --witness bob@example.org", 0, ""),
+      ("root -d new", 0, "0:4322fd2bc0a137d1375b37b3b2e2b4715b3d3dd7ca9682438d4fea0f8437fad3\n"),
+    ]
+
+    for (command, exit_code, stdout) in steps {
+      outcome = run_command(command)
+      expect outcome.exit_code == exit_code and outcome.stdout == stdout
+    }
+  })
+}
+
+test "however the folder is spelled, every command means the same by it" with scenarios {
+  dir = each("log/.", "log/", "log/./", "./log/./.", "log//.", "/here/log/.")
+  with_tool(() => {
+    since = checkpoint()
+    expect run_command(init.replace("-d log", "-d {dir}")) == CommandResult {}
+    expect run_command("append -d {dir}", input: lines(0, 2)) == printed(root_at(2))
+    expect run_command("sync -d {dir}", input: lines(0, 3)) == printed(root_at(3))
+    expect run_command("add-witness -d {dir} cy@example.com") == listing(["ann", "bob", "cy"])
+    expect run_command("mail -d {dir}") == CommandResult {}
+    expect run_command("remove-witness -d {dir} cy@example.com") == listing(["ann", "bob"])
+    expect_witnessed(since, 3)
+
+    remove_file("log/range.mmr")
+    expect run_command("check -d {dir}") == failed(1, "range.mmr is damaged: it's missing")
+    expect run_command("repair -d {dir}", input: lines(0, 3)) == printed(root_at(3))
+    expect run_command("check -d log", input: lines(0, 3)) == matching(3, 0)
+  })
+}
