@@ -102,7 +102,8 @@ claim never uses Ledger.save except [announce.mail_root, roster.remove]
 
 claim never uses files except [
   files.read,
-  io.lock,
+  io.Folder.open_to_edit,
+  io.Folder.lock,
   io.sync,
   folder.create,
   HeldStore.append,
@@ -254,7 +255,7 @@ fn repair(dir: Path, file: Path?) {
     last Ledger.load returned record and mailed == record.last_mailed()
   }
 
-  claim never uses files except [files.read, io.lock, store.rebuild]
+  claim never uses files except [files.read, io.Folder.open_to_edit, io.Folder.lock, store.rebuild]
 
   // As in `sync`, the reader mustn't be older than the turn.
   turn = folder.take_turn(dir)

@@ -22,7 +22,13 @@ pub Refusal is Shown {
 
 // Puts the address at the end of the list, unless it's there already. Returns the new settings.
 pub fn add(dir: Path, witness: Address) -> Config fails io.Error | Damaged {
-  claim never uses files except [files.read, io.lock, io.sync, Config.save]
+  claim never uses files except [
+    files.read,
+    io.Folder.open_to_edit,
+    io.Folder.lock,
+    io.sync,
+    Config.save,
+  ]
   claim before Config.save(saved, _) {
     last Config.load returned earlier
       and not earlier.witnesses.has(witness)
@@ -46,7 +52,8 @@ pub fn add(dir: Path, witness: Address) -> Config fails io.Error | Damaged {
 pub fn remove(dir: Path, witness: Address) -> Config fails io.Error | Damaged | Refusal {
   claim never uses files except [
     files.read,
-    io.lock,
+    io.Folder.open_to_edit,
+    io.Folder.lock,
     io.sync,
     Turn.remove_leftovers,
     Config.save,

@@ -15,7 +15,9 @@ pub Damaged is Shown {
 // A folder that this run has to itself, until the value is dropped. Changing a file takes one.
 pub type Turn { pub readonly dir: Path, lock: io.Lock }
 
-pub fn take_turn(dir: Path) -> Turn fails io.Error { Turn { dir, lock: io.lock("{dir}/") } }
+pub fn take_turn(dir: Path) -> Turn fails io.Error {
+  Turn { dir, lock: io.Folder.open_to_edit(dir).lock() }
+}
 
 pub fn encode<T: Json>(value: T) -> Text { json.pretty(json.encode(value)) + "\n" }
 
