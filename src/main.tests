@@ -4,6 +4,7 @@ import server/scenarios {
   mail_relay_address, set_peer, read_file, CommandResult, check_all_or_nothing, check_concurrent,
   read_file_bytes, remove_file, set_disk_fault, run_command, write_file, main_host, power_loss,
 }
+import sim
 import tasks
 import range/hashing { leaf_hash }
 import range/layout { node_count }
@@ -1466,5 +1467,37 @@ test "however the folder is spelled, every command means the same by it" with sc
     expect run_command("check -d {dir}") == failed(1, "range.mmr is damaged: it's missing")
     expect run_command("repair -d {dir}", input: lines(0, 3)) == printed(root_at(3))
     expect run_command("check -d log", input: lines(0, 3)) == matching(3, 0)
+  })
+}
+
+fn rename(from: Path, to: Path) { main_host().run_function(() => io.rename(from, to)) }
+
+// The names and contents of the files in a folder, even the hidden ones.
+fn files_in(dir: Str) -> List<(Text, List<u8>)> {
+  main_host().edit_disk(disk => {
+    disk.files
+      .filter_map((path, bytes) => (try path.strip_prefix("{dir}/"), copy bytes))
+      .map(((name, bytes)) => (Text(name), copy bytes))
+      .sorted()
+  })
+}
+
+test "an append whose log is put aside finishes there, and leaves the new one" with scenarios {
+  with_log(() => {
+    since = checkpoint()
+    grow(0, 3)
+    process = start_command("append -d log")
+    expect process.wait_for_exit(1s) is none
+    rename("log", "old")
+    expect run_command("init -d log --from log@example.com --witness cy@example.com").exit_code == 0
+    new_log = files_in("log")
+
+    process.type_text(lines(3, 6))
+    process.close_input()
+    expect process.wait_for_exit(1m) == 0
+    expect run_command("check -d old", input: lines(0, 6)) == matching(6, 0)
+    expect run_command("check -d log") == matching(0, 0) and files_in("log") == new_log
+    expect run_command("append -d old", input: lines(6, 7)) == printed(root_at(7))
+    expect counts_kept(since, "ann") == [3, 6, 7]
   })
 }
