@@ -4,6 +4,7 @@ import server/scenarios {
   mail_relay_address, set_peer, read_file, CommandResult, check_all_or_nothing, check_concurrent,
   read_file_bytes, remove_file, set_disk_fault, run_command, write_file, main_host, power_loss,
 }
+import file_details
 import sim
 import tasks
 import range/hashing { leaf_hash }
@@ -1470,7 +1471,9 @@ test "however the folder is spelled, every command means the same by it" with sc
   })
 }
 
-fn rename(from: Path, to: Path) { main_host().run_function(() => io.rename(from, to)) }
+fn rename(from: Str, to: Str) {
+  main_host().run_function(() => io.rename(system.any_path(from), system.any_path(to)))
+}
 
 // The names and contents of the files in a folder, even the hidden ones.
 fn files_in(dir: Str) -> List<(Text, List<u8>)> {
@@ -1499,5 +1502,158 @@ test "an append whose log is put aside finishes there, and leaves the new one" w
     expect run_command("check -d log") == matching(0, 0) and files_in("log") == new_log
     expect run_command("append -d old", input: lines(6, 7)) == printed(root_at(7))
     expect counts_kept(since, "ann") == [3, 6, 7]
+  })
+}
+
+fn make_link(target: Str, at: Str) {
+  main_host()
+    .run_function(() => file_details.make_symlink(system.any_path(target), system.any_path(at)))
+}
+
+fn write_files(dir: Str, files: [(Text, List<u8>)]) {
+  for (name, contents) in files { write_file("{dir}/{name}", contents) }
+}
+
+// How the name of a log's folder comes to lead to another log.
+type Swap = renamed | copied | relinked
+
+// Runs the command on a log that has its audit log in its folder. Before each of the run's file
+// operations in turn, another log takes the folder's name.
+fn check_swaps(command: Str, swap: Swap, has_linked_range: Bool = false) {
+  with_log(() => {
+    grow_past_mail(2, 3)
+    write_file("log/audit.log", lines(0, 5))
+    own = files_in("log")
+
+    // The other log begins with the same entries, so a comparison can't tell them apart.
+    set_witnesses(["bob", "cy"])
+    expect run_command("append -d log", input: "other\n").exit_code == 0
+    write_file("log/audit.log", lines(0, 3) + "other\nother\n")
+    other = if swap is :copied { own } else { files_in("log") }
+
+    write_files("calm", own)
+    calm_since = checkpoint()
+    calm = run_command(command.replace("DIR", "calm"), input: lines(3, 5))
+    calm_mail = calm_since.outgoing_calls("MAIL").map(call => copy call.body)
+    expect calm.exit_code == 0
+
+    // The first operation finds the folder, so the run has begun in it by the second.
+    var operation = 2
+    loop {
+      (name, first, second) = ("name{operation}", "first{operation}", "second{operation}")
+      began_in = if swap is :relinked { first } else { name }
+      write_files(began_in, own)
+      write_files(second, other)
+      if swap is :relinked { make_link(first, name) }
+      if has_linked_range {
+        rename("{began_in}/range.mmr", "{began_in}/hashes")
+        make_link("hashes", "{began_in}/range.mmr")
+      }
+
+      since = checkpoint()
+      (outcome, swapped) = sim.pause_at_file_operation(
+        operation,
+        1m,
+        () => run_command(command.replace("DIR", name), input: lines(3, 5)),
+        _ => if swap is :relinked {
+          make_link(second, "link")
+          rename("link", name)
+        } else {
+          rename(name, first)
+          rename(second, name)
+        },
+      )
+
+      if swapped is none { break }
+      expect files_in(if swap is :relinked { second } else { name }) == other
+
+      if has_linked_range { rename("{first}/hashes", "{first}/range.mmr") }
+      mails = since.outgoing_calls("MAIL").map(call => copy call.body)
+      if outcome.exit_code == 0 {
+        expect outcome == calm and mails == calm_mail and files_in(first) == files_in("calm")
+      } else {
+        expect outcome.exit_code == 2 and outcome.stdout.is_empty()
+        expect mails.is_empty() and files_in(first) == own
+      }
+
+      operation += 1
+    }
+
+    expect operation > 3
+  })
+}
+
+const folder_commands: List<Text> = [
+  "append -d DIR",
+  "sync -d DIR DIR/audit.log",
+  "check -d DIR DIR/audit.log",
+  "mail -d DIR",
+  "add-witness -d DIR dee@example.com",
+  "remove-witness -d DIR bob@example.com",
+  "prove-entry -d DIR 2",
+]
+
+test "whenever another log takes its folder's name, a run keeps to its own" with scenarios {
+  set_time_limit(120s)
+  check_swaps(each(folder_commands + ["repair -d DIR DIR/audit.log"]), each(Swap.all))
+}
+
+test "a link in the folder doesn't lead a run to the log that takes its name" with scenarios {
+  set_time_limit(120s)
+  check_swaps(each(folder_commands), :renamed, has_linked_range: true)
+}
+
+test "whenever another log takes its folder's name, init leaves that one" with scenarios {
+  with_log(() => {
+    grow(0, 3)
+    other = files_in("log")
+    main_host().run_function(() => io.make_folders("new"))
+    operation = each(1..=50)
+    (outcome, swapped) = sim.pause_at_file_operation(
+      operation,
+      1m,
+      () => run_command(init.replace("-d log", "-d new")),
+      _ => {
+        rename("new", "old")
+        rename("log", "new")
+      },
+    )
+
+    if swapped is none { return }
+    expect operation < 50 and files_in("new") == other
+    if outcome.exit_code == 0 {
+      expect run_command("check -d old") == matching(0, 0)
+    } else {
+      expect outcome.exit_code == 2 and files_in("old").is_empty()
+    }
+  })
+}
+
+test "a file of the log may be a link to one in its folder" with scenarios {
+  with_log(() => {
+    since = checkpoint()
+    grow(0, 2)
+    main_host().run_function(() => io.make_folders("log/real"))
+    make_link("real", "log/hop")
+    make_link("log", "alias")
+    targets: List<(Str, Str)> = [
+      ("real/range.mmr", "real/witnesses.json"),
+      ("hop/range.mmr", "real/../real/witnesses.json"),
+      ("/here/log/real/range.mmr", "/here/log/hop/witnesses.json"),
+    ]
+
+    (range, list) = targets[each(0..3)]
+    for (name, target) in [("range.mmr", range), ("witnesses.json", list)] {
+      rename("log/{name}", "log/real/{name}")
+      make_link(target, "log/{name}")
+    }
+
+    dir = each("log", "alias", "log/.")
+    expect run_command("sync -d {dir}", input: lines(0, 4)) == printed(root_at(4))
+    expect run_command("check -d {dir}", input: lines(0, 4)) == matching(4, 0)
+    expect_witnessed(since, 4)
+
+    // Saving would replace the link, so it's refused.
+    expect run_command("add-witness -d {dir} cy@example.com").exit_code == 2
   })
 }
