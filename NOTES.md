@@ -15,6 +15,7 @@ None.
 9. After `repair`, the root is as before, and every proof is what it would have been without the damage.
 10. Once `remove-witness` succeeds, that person gets no more mail, and no file that this tool wrote in the folder has their address as a witness, until they're added again.
 11. Neither `add-witness` nor `remove-witness` changes the root or any entry's proof, or which of the other witnesses are due a mail.
+12. A run changes only the log that it began in, and mails only that log's roots.
 
 ## Other rules
 - An entry is a line's exact bytes without its LF. A blank line is an entry, and a CR is part of one. `append` also stores a last line with no LF. So entry numbers match the audit log's line numbers.
@@ -27,6 +28,8 @@ None.
 - `verify` rejects a text with two blocks, or with any invalid proof, even one that this witness doesn't need.
 - `append` and `sync` store nothing if the relay's setting or witnesses.json is wrong, or if the range doesn't extend the last root mailed. A mistake in witnesses.json counts as damage, with exit code 1.
 - `append`, `sync`, `repair`, `mail`, `add-witness` and `remove-witness` take turns, and a turn includes reading the input and mailing. Other commands on a log don't wait for them, apart from `init`.
+- A run whose folder is moved, replaced or relinked finishes in the log that it began in. It fails instead if it has still to open its input, which may be the other log's by then, or to follow a link inside the folder.
+- One of the log's files may be a link to another in its folder, but it's never saved through one. So such a range.mmr can be appended to but not repaired, and such a witnesses.json only edited by hand.
 - `init` changes nothing if one of the log's files is already there with other contents.
 - Apart from `check`, commands only notice damage to a node below a peak when a proof needs that node. If that's the proof from the last root mailed, nobody is mailed. Otherwise only the witnesses who need it go without: they're named, `append` and `sync` exit with 3, and `mail` with 1.
 - `check`, `sync` and `repair` read the latest root first, and then the file as far as it goes at that moment. So a run that waited for its turn doesn't miss lines that another stored meanwhile. Text that's piped in may be older than that, and then its last entries are reported as missing.

@@ -12,7 +12,7 @@ import range/peaks { Count, Root, max_count }
 import server/mail
 import storage/audit_log { Mismatch, lines_read }
 import storage/comparison { LateStart }
-import storage/folder { Damaged }
+import storage/folder { Damaged, LogFolder }
 import storage/prover { TooFew }
 import storage/store { HeldStore, Store }
 import verifier/messages { Announcement, Rejection }
@@ -102,9 +102,9 @@ claim never uses Ledger.save except [announce.mail_root, roster.remove]
 
 claim never uses files except [
   files.read,
-  io.Folder.open_to_edit,
+  folder.open_to_edit,
   io.Folder.lock,
-  io.sync,
+  io.Folder.sync,
   folder.create,
   HeldStore.append,
   store.rebuild,
@@ -136,6 +136,10 @@ fn main() -> u8 {
 }
 
 fn run(command: Command) -> u8 {
+  // It looks up one folder, once. Each change that's allowed above is made through an open folder.
+  claim folder.open_to_edit.calls.size + folder.open_to_read.calls.size + folder.create.calls.size
+    <= 1
+
   match command {
     :init(options) => {
       setup = Config { name: options.name, sender: options.sender, witnesses: options.witnesses }
@@ -148,13 +152,13 @@ fn run(command: Command) -> u8 {
     :mail(options) => return mail_again(options.dir.path())
     :add_witness(address, options) => print_witnesses(roster.add(options.dir.path(), address))
     :remove_witness(address, options) => print_witnesses(roster.remove(options.dir.path(), address))
-    :root(options) => io.write_stdout("{Store.open(options.dir.path()).root}\n")
+    :root(options) => io.write_stdout("{Store.open(store.find(options.dir.path())).root}\n")
     :prove_entry(number, options) => {
-      log = Store.open(options.dir.path())
+      log = Store.open(store.find(options.dir.path()))
       io.write_stdout(prover.prove_inclusion(log, number, options.at else log.root.count).to_text())
     }
     :prove_since(count, options) => {
-      log = Store.open(options.dir.path())
+      log = Store.open(store.find(options.dir.path()))
       io.write_stdout(
         Announcement { root: log.root, proofs: [prover.prove_since(log, count)] }.to_text()
       )
@@ -192,23 +196,31 @@ fn sync(dir: Path, start: Start, file: Path?) -> u8 {
   claim before announce.mail_root { HeldStore.append returned _ }
 
   through = relay.from_environment()
-  (opened, setup) = open_to_append(dir)
+  (opened, setup) = open_to_append(folder.open_to_edit(dir))
 
   // A reader stops at the size that its file first had. One from before the turn could lack lines
   // that another run has stored meanwhile.
-  var input = io.reader_or_stdin(file)
+  var input = open_audit_log(file, opened.turn.dir)
   comparison.compare(opened.store, start, edit input)
   publish(opened.append(edit input, :ignored), setup, through)
 }
 
 fn append(dir: Path, entries: Path?) -> u8 {
   through = relay.from_environment()
-  var input = io.reader_or_stdin(entries)
-  (opened, setup) = open_to_append(dir)
+  found = folder.open_to_edit(dir)
+  var input = open_audit_log(entries, found)
+  (opened, setup) = open_to_append(found)
   publish(opened.append(edit input, :kept), setup, through)
 }
 
-fn open_to_append(dir: Path) -> (HeldStore, Config) {
+// The file may be kept in or beside the log's folder. If that has been moved, it may be another's.
+fn open_audit_log(file: Path?, dir: LogFolder) -> io.Reader {
+  input = io.reader_or_stdin(file)
+  dir.confirm_in_place()
+  input
+}
+
+fn open_to_append(take dir: LogFolder) -> (HeldStore, Config) {
   opened = HeldStore.open(dir)
   setup = Config.load(opened.turn)
 
@@ -234,7 +246,7 @@ fn publish(log: HeldStore, setup: Config, through: mail.Relay) -> u8 {
 }
 
 fn check(dir: Path, start: Start, file: Path?) {
-  claim never uses files except [files.read, io.sync]
+  claim never uses files except [files.read, io.Folder.sync]
   claim before io.write_stdout {
     any Store.open_checked returned log {
       any comparison.compare(compared, from, _) returned _ {
@@ -244,8 +256,9 @@ fn check(dir: Path, start: Start, file: Path?) {
   }
 
   // As in `sync`, the reader mustn't be older than the root.
-  log = Store.open_checked(dir)
-  var input = io.reader_or_stdin(file)
+  found = store.find(dir)
+  log = Store.open_checked(found)
+  var input = open_audit_log(file, found)
   comparison.compare(log, start, edit input)
   io.write_stdout("matches {log.root}, {audit_log.count_lines(edit input)} waiting\n")
 }
@@ -255,17 +268,17 @@ fn repair(dir: Path, file: Path?) {
     last Ledger.load returned record and mailed == record.last_mailed()
   }
 
-  claim never uses files except [files.read, io.Folder.open_to_edit, io.Folder.lock, store.rebuild]
+  claim never uses files except [files.read, folder.open_to_edit, io.Folder.lock, store.rebuild]
 
   // As in `sync`, the reader mustn't be older than the turn.
-  turn = folder.take_turn(dir)
-  var input = io.reader_or_stdin(file)
+  turn = folder.take_turn(folder.open_to_edit(dir))
+  var input = open_audit_log(file, turn.dir)
   io.write_stdout("{store.rebuild(turn, Ledger.load(turn).last_mailed(), edit input)}\n")
 }
 
 fn mail_again(dir: Path) -> u8 {
   through = relay.from_environment()
-  log = HeldStore.open(dir)
+  log = HeldStore.open(folder.open_to_edit(dir))
   missed = announce.mail_root(log, Config.load(log.turn), through)
   report_missed(missed)
   if missed.any(one => one.is_damage) { return exit_rejected }

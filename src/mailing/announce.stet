@@ -227,6 +227,10 @@ fn send_all(
   relay: mail.Relay,
   edit mailed: Ledger,
 ) -> List<Missed> {
+  claim before mail.Session.send(_, message) {
+    any outgoing in outbox { identical(outgoing.message, message) }
+  }
+
   claim is_up_to_date(mailed, old mailed, root)
   claim every outgoing in outbox {
     was_accepted(outgoing.witness) or is_listed(outgoing.witness, result)

@@ -21,25 +21,23 @@ pub fn Config.new_file(self) -> (Text, Text) { (config_file, folder.encode(self)
 // A misspelled field is reported by its name. A list from before the turn could still have someone
 // who has been removed since.
 pub fn Config.load(turn: Turn) -> Config fails io.Error | Damaged {
-  json.decode_strict<Config>(io.read(file_in(turn.dir))) catch json.Error(e) {
+  json.decode_strict<Config>(turn.dir.read(config_file)) catch json.Error(e) {
     fail Damaged { file: config_file, problem: "{e}" }
   }
 }
 
 pub fn Config.save(self, turn: Turn) fails io.Error {
   claim if succeeds {
-    any io.save(path, saved, is_durable) returned _ {
-      path == file_in(turn.dir) and saved == folder.encode(self).bytes and is_durable
+    any io.Folder.save(_, name, saved, _, is_durable) returned _ {
+      name == config_file and saved == folder.encode(self).bytes and is_durable
     }
   }
 
-  claim before io.save(path) { path == file_in(turn.dir) }
-  claim never uses files except [io.save]
+  claim before io.Folder.save(_, name) { name == config_file }
+  claim never uses files except [io.Folder.save]
 
   turn.save(config_file, self)
 }
-
-fn file_in(dir: Path) -> Path { "{dir}/{config_file}" }
 
 // The witnesses in the list's order, without repeats.
 pub fn Config.distinct_witnesses(self) -> List<Address> { Set.of(@witnesses).keys() }

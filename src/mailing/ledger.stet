@@ -4,7 +4,7 @@ pub module
 import io
 import json { Json }
 import range/peaks { Range, Root }
-import storage/folder { Damaged, Turn }
+import storage/folder { Damaged, LogFolder, Turn }
 
 pub const ledger_file = "mailed.json"
 const empty_root: Root = Range.new().root()
@@ -28,8 +28,8 @@ pub fn new_file() -> (Text, Text) { (ledger_file, folder.encode(Ledger { latest:
 pub fn Ledger.load(turn: Turn) -> Ledger fails io.Error | Damaged {
   // If the file is as `save` left it, this is the ledger that was saved.
   claim if succeeds {
-    any io.read(path, _) returned saved {
-      path == file_in(turn.dir) and every ledger: Ledger {
+    any LogFolder.read(_, name) returned saved {
+      name == ledger_file and every ledger: Ledger {
         if saved == folder.encode(ledger).bytes { result == ledger }
       }
     }
@@ -40,18 +40,16 @@ pub fn Ledger.load(turn: Turn) -> Ledger fails io.Error | Damaged {
 
 pub fn Ledger.save(self, turn: Turn) fails io.Error {
   claim if succeeds {
-    any io.save(path, saved, is_durable) returned _ {
-      path == file_in(turn.dir) and saved == folder.encode(self).bytes and is_durable
+    any io.Folder.save(_, name, saved, _, is_durable) returned _ {
+      name == ledger_file and saved == folder.encode(self).bytes and is_durable
     }
   }
 
-  claim before io.save(path) { path == file_in(turn.dir) }
-  claim never uses files except [io.save]
+  claim before io.Folder.save(_, name) { name == ledger_file }
+  claim never uses files except [io.Folder.save]
 
   turn.save(ledger_file, self)
 }
-
-fn file_in(dir: Path) -> Path { "{dir}/{ledger_file}" }
 
 // Someone who was never mailed starts from the empty range's root.
 pub fn Ledger.may_hold(self, witness: Str) -> List<Root> { @latest.get(witness) else [empty_root] }

@@ -11,7 +11,7 @@ fn new_log() -> (HeldStore, Ledger) {
   folder.create("log", [ledger.new_file()] + store.new_files())
   io.save("entries", numbered_entries(9).join("\n"))
   var input = io.reader("entries")
-  log = HeldStore.open("log").append(edit input, :kept)
+  log = HeldStore.open(folder.open_to_edit("log")).append(edit input, :kept)
   mailed = Ledger.load(log.turn)
   (log, mailed)
 }

@@ -24,9 +24,9 @@ pub Refusal is Shown {
 pub fn add(dir: Path, witness: Address) -> Config fails io.Error | Damaged {
   claim never uses files except [
     files.read,
-    io.Folder.open_to_edit,
+    folder.open_to_edit,
     io.Folder.lock,
-    io.sync,
+    io.Folder.sync,
     Config.save,
   ]
   claim before Config.save(saved, _) {
@@ -52,9 +52,9 @@ pub fn add(dir: Path, witness: Address) -> Config fails io.Error | Damaged {
 pub fn remove(dir: Path, witness: Address) -> Config fails io.Error | Damaged | Refusal {
   claim never uses files except [
     files.read,
-    io.Folder.open_to_edit,
+    folder.open_to_edit,
     io.Folder.lock,
-    io.sync,
+    io.Folder.sync,
     Turn.remove_leftovers,
     Config.save,
     Ledger.save,
@@ -145,7 +145,7 @@ spec fn is_current(setup: Config) -> Bool {
 // A folder has no log until it has a root, even if an unfinished `init` has left its settings.
 // Reading the root also makes durable whatever a killed run had saved, so that it can be built on.
 fn take_turn_at_log(dir: Path) -> Turn {
-  turn = folder.take_turn(dir)
-  _ = store.latest_root(dir)
+  turn = folder.take_turn(folder.open_to_edit(dir))
+  _ = store.latest_root(turn.dir)
   turn
 }

@@ -9,7 +9,7 @@ fn compare_on_bad_disk(lines: [Text]) {
   folder.create("log", store.new_files())
   io.save("entries", numbered_entries(9).join("\n"))
   var entries = io.reader("entries")
-  log = HeldStore.open("log").append(edit entries, :kept)
+  log = HeldStore.open(folder.open_to_edit("log")).append(edit entries, :kept)
 
   io.save("audit.log", lines.join("\n"))
   var input = io.reader("audit.log")

@@ -15,7 +15,7 @@ import range/peaks {
 }
 import verifier/verify { lead_to, leaves_for }
 import ./audit_log { Mismatch, Unfinished, are_continued, lines_read, read_line }
-import ./folder { Damaged, Turn }
+import ./folder { Damaged, LogFolder, Turn }
 
 pub const nodes_file = "range.mmr"
 const head_file = "head.json"
@@ -41,19 +41,24 @@ pub fn new_files() -> List<(Text, Text)> {
   [(nodes_file, ""), (head_file, folder.encode(Head { root: Range.new().root() }))]
 }
 
+// Opens a log's folder to read. Where there's no folder, it's the root that's reported as missing.
+pub fn find(path: Path) -> LogFolder fails io.Error {
+  folder.open_to_read(path) catch e { fail io.error("{path}/{head_file}", e.reason) }
+}
+
 // Fails unless the stored peaks bag to the stored root.
-pub fn Store.open(dir: Path) -> Store fails io.Error | Damaged {
+pub fn Store.open(dir: LogFolder) -> Store fails io.Error | Damaged {
   // Nobody may see a root that a power cut could still undo, since other entries could then take
   // the place of its own.
   claim if succeeds {
-    (last folder.load<Head>(dir, head_file) returned head and head.root == result.root)
-      and after folder.load<Head> returned _ { io.sync(dir) returned _ }
+    (last folder.load<Head>(_, head_file) returned head and head.root == result.root)
+      and after folder.load<Head> returned _ { io.Folder.sync(_, "") returned _ }
   }
 
-  claim before io.open(path) { path == nodes_in(dir) }
+  claim before LogFolder.open(_, name) { name == nodes_file }
 
   root = latest_root(dir)
-  nodes = io.open(nodes_in(dir))
+  nodes = dir.open(nodes_file)
   range = read_range(nodes, root.count)
   if range.root() != root {
     fail damaged("its peaks don't match the root in {head_file}")
@@ -62,20 +67,23 @@ pub fn Store.open(dir: Path) -> Store fails io.Error | Damaged {
   Store { nodes, root, range }
 }
 
-pub fn latest_root(dir: Path) -> Root fails io.Error | Damaged {
+pub fn latest_root(dir: LogFolder) -> Root fails io.Error | Damaged {
   root = folder.load<Head>(dir, head_file).root
-  io.sync(dir)  // A run may have died just after replacing the head.
+  dir.opened.sync()  // A run may have died just after replacing the head.
   root
 }
 
 // Like `open`, but also fails unless every committed node is right. To lose them all is damage too.
-pub fn Store.open_checked(dir: Path) -> Store fails io.Error | Damaged {
+pub fn Store.open_checked(dir: LogFolder) -> Store fails io.Error | Damaged {
   claim if succeeds {
     any Store.check_nodes(checked) returned _ { checked.root == result.root }
   }
 
   log = Store.open(dir) catch io.Error(e) {
-    if e.reason is :missing and e.path == nodes_in(dir).display() { fail damaged("it's missing") }
+    if e.reason is :missing and e.path == dir.opened.name_of(nodes_file) {
+      fail damaged("it's missing")
+    }
+
     fail e
   }
 
@@ -147,14 +155,13 @@ spec fn are_leaves_in(contents: [u8], leaves: [Hash], count: Count) -> Bool {
 }
 
 // Waits for the folder's turn.
-pub fn HeldStore.open(dir: Path) -> HeldStore fails io.Error | Damaged {
-  claim before Store.open(opened) { opened == dir and folder.take_turn(dir) returned _ }
+pub fn HeldStore.open(take dir: LogFolder) -> HeldStore fails io.Error | Damaged {
+  claim before Store.open(_) { folder.take_turn returned _ }
 
   turn = folder.take_turn(dir)
-  HeldStore { turn, store: Store.open(dir) }
+  store = Store.open(turn.dir)
+  HeldStore { turn, store }
 }
-
-fn nodes_in(dir: Path) -> Path { "{dir}/{nodes_file}" }
 
 pub fn damaged(problem: Str) -> Damaged { Damaged { file: nodes_file, problem } }
 
@@ -289,11 +296,14 @@ pub fn HeldStore.append(take self, edit input: io.Reader, unfinished: Unfinished
   spec start = committed_size(earlier.count)
 
   // It changes only the range's file and the head, and only by the calls that are limited below.
-  claim before io.open_to_write(path) { path == nodes_in(old @turn.dir) }
+  claim before io.Folder.open_to_write(_, path) {
+    last LogFolder.locate(_, name) returned found and name == nodes_file and found == path
+  }
+
   claim before Turn.save(_, name) { name == head_file }
   claim never uses files except [
     files.read,
-    io.open_to_write,
+    io.Folder.open_to_write,
     io.File.resize,
     io.File.write_at,
     io.File.sync,
@@ -339,7 +349,7 @@ pub fn HeldStore.append(take self, edit input: io.Reader, unfinished: Unfinished
   }
 
   var range = @store.range, end = committed_size(range.count), nodes = List<Hash>()
-  file = io.open_to_write(nodes_in(@turn.dir), create: false)
+  file = @turn.dir.opened.open_to_write(@turn.dir.locate(nodes_file), create: false)
   file.resize(end)  // A run that failed may have left nodes that it never committed.
 
   spec var written = node_count(range.count)
@@ -379,12 +389,12 @@ pub fn HeldStore.append(take self, edit input: io.Reader, unfinished: Unfinished
 pub fn rebuild(turn: Turn, mailed: Root, edit input: io.Reader) -> Root
     fails io.Error | Damaged | Mismatch {
   // It changes only the range's file, by a save that takes effect only if the call succeeds.
-  claim before io.save_with(path, is_durable) { path == nodes_in(turn.dir) and is_durable }
-  claim never uses files except [files.read, io.sync, io.save_with]
-  claim succeeds == (io.save_with returned _)
+  claim before io.Folder.save_with(_, name, _, is_durable) { name == nodes_file and is_durable }
+  claim never uses files except [files.read, io.Folder.sync, io.Folder.save_with]
+  claim succeeds == (io.Folder.save_with returned _)
 
   claim if succeeds {
-    last folder.load<Head>(turn.dir, head_file) returned head
+    last folder.load<Head>(_, head_file) returned head
       and head.root == result
       and last replay(first, second) returned _
       and first == mailed
@@ -397,7 +407,7 @@ pub fn rebuild(turn: Turn, mailed: Root, edit input: io.Reader) -> Root
     fail Damaged { file: head_file, problem }
   }
 
-  io.save_with(nodes_in(turn.dir), add => replay(mailed, root, edit input, add))
+  turn.dir.opened.save_with(nodes_file, add => replay(mailed, root, edit input, add))
   root
 }
 
