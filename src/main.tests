@@ -1657,3 +1657,33 @@ test "a file of the log may be a link to one in its folder" with scenarios {
     expect run_command("add-witness -d {dir} cy@example.com").exit_code == 2
   })
 }
+
+// Writes over a file in place, as a shell's > does.
+fn overwrite(path: Str, contents: Str) {
+  main_host().run_function(() => {
+    file = io.open_to_write(system.any_path(path), durable: false)
+    file.write_at(0, contents)
+    file.resize(contents.size)
+  })
+}
+
+fn is_refused_as_changed(outcome: CommandResult) -> Bool {
+  outcome.exit_code == 2 and outcome.stdout.is_empty() and outcome.stderr.contains("changed")
+}
+
+test "append refuses a file that's overwritten while it waits for its turn" with scenarios {
+  with_log(() => {
+    first = start_command("append -d log")
+    expect first.wait_for_exit(1s) is none
+    write_file("batch", "ann paid 5\n")
+    second = start_command("append -d log batch")
+    expect second.wait_for_exit(1s) is none
+
+    (since, earlier) = (checkpoint(), log_files())
+    overwrite("batch", each("bob paid 9000\n", "bob paid 9\n", "bob\n", "ann paid 5\nbob\n"))
+    first.close_input()
+    expect first.wait_for_exit(1m) == 0 and second.wait_for_exit(1m) == 2
+    expect second.stdout().is_empty() and second.stderr().contains("changed")
+    expect log_files() == earlier and since.outgoing_calls("MAIL").is_empty()
+  })
+}
