@@ -16,6 +16,7 @@ None.
 10. Once `remove-witness` succeeds, that person gets no more mail, and no file that this tool wrote in the folder has their address as a witness, until they're added again.
 11. Neither `add-witness` nor `remove-witness` changes the root or any entry's proof, or which of the other witnesses are due a mail.
 12. A run changes only the log that it began in, and mails only that log's roots.
+13. Overwriting a file during a run never stores a line that the file didn't have, within the limit that README.md gives.
 
 ## Other rules
 - An entry is a line's exact bytes without its LF. A blank line is an entry, and a CR is part of one. `append` also stores a last line with no LF. So entry numbers match the audit log's line numbers.
@@ -28,6 +29,9 @@ None.
 - `verify` rejects a text with two blocks, or with any invalid proof, even one that this witness doesn't need.
 - `append` and `sync` store nothing if the relay's setting or witnesses.json is wrong, or if the range doesn't extend the last root mailed. A mistake in witnesses.json counts as damage, with exit code 1.
 - `append`, `sync`, `repair`, `mail`, `add-witness` and `remove-witness` take turns, and a turn includes reading the input and mailing. Other commands on a log don't wait for them, apart from `init`.
+- A run goes by the file that it opened. Renaming it or changing its permissions isn't a change, and for `append`, nor is deleting it or renaming another over it. For `sync`, a deleted file has changed, unless one that has taken its name begins with what was read.
+- What `sync` has read includes a half-written last line. So it may refuse a file whose writer fills in space that it had padded.
+- If a line doesn't match because the file was rewritten as `sync` read it, that's reported as a change, with exit code 2.
 - A run whose folder is moved, replaced or relinked finishes in the log that it began in. It fails instead if it has still to open its input, which may be the other log's by then, or to follow a link inside the folder.
 - One of the log's files may be a link to another in its folder, but it's never saved through one. So such a range.mmr can be appended to but not repaired, and such a witnesses.json only edited by hand.
 - `init` changes nothing if one of the log's files is already there with other contents.

@@ -14,6 +14,7 @@ import storage/audit_log { Mismatch, lines_read }
 import storage/comparison { LateStart }
 import storage/folder { Damaged, LogFolder }
 import storage/prover { TooFew }
+import storage/reading { Input }
 import storage/store { HeldStore, Store }
 import verifier/messages { Announcement, Rejection }
 import verifier/verify { lead_to }
@@ -174,7 +175,7 @@ fn run(command: Command) -> u8 {
       io.write_stdout("entry {number} of {options.root}\n")
     }
     :verify_log(file, options) => {
-      var input = io.reader_or_stdin(file?.path())
+      var input = reading.open_unwatched(file?.path())
       audit_log.verify(edit input, options.root)
       io.write_stdout("matches {options.root}\n")
     }
@@ -191,8 +192,9 @@ fn sync(dir: Path, start: Start, file: Path?) -> u8 {
       and any Store.range_at returned earlier { lead_to(earlier, lines_read(), log.store.root) }
   }
 
-  claim HeldStore.append.calls.size <= 1 and io.reader_or_stdin.calls.size <= 1
-  claim before io.reader_or_stdin(_) { HeldStore.open returned _ }
+  claim HeldStore.append.calls.size <= 1 and reading.open_growing.calls.size <= 1
+  claim before reading.open_growing(_) { HeldStore.open returned _ }
+  claim reading.open_unwatched never called
   claim before announce.mail_root { HeldStore.append returned _ }
 
   through = relay.from_environment()
@@ -200,24 +202,26 @@ fn sync(dir: Path, start: Start, file: Path?) -> u8 {
 
   // A reader stops at the size that its file first had. One from before the turn could lack lines
   // that another run has stored meanwhile.
-  var input = open_audit_log(file, opened.turn.dir)
-  comparison.compare(opened.store, start, edit input)
+  var input = reading.open_growing(file)
+  opened.turn.dir.confirm_in_place()
+  comparison.compare(opened.store, start, edit input) catch Mismatch(e) {
+    input.confirm()  // The line at fault may be gone already.
+    fail e
+  }
+
   publish(opened.append(edit input, :ignored), setup, through)
 }
 
 fn append(dir: Path, entries: Path?) -> u8 {
+  // Its file is watched from before it waits for its turn.
+  claim before HeldStore.open(_) { reading.open_fixed(entries) returned _ }
+
   through = relay.from_environment()
   found = folder.open_to_edit(dir)
-  var input = open_audit_log(entries, found)
+  var input = reading.open_fixed(entries)
+  found.confirm_in_place()
   (opened, setup) = open_to_append(found)
   publish(opened.append(edit input, :kept), setup, through)
-}
-
-// The file may be kept in or beside the log's folder. If that has been moved, it may be another's.
-fn open_audit_log(file: Path?, dir: LogFolder) -> io.Reader {
-  input = io.reader_or_stdin(file)
-  dir.confirm_in_place()
-  input
 }
 
 fn open_to_append(take dir: LogFolder) -> (HeldStore, Config) {
@@ -258,7 +262,8 @@ fn check(dir: Path, start: Start, file: Path?) {
   // As in `sync`, the reader mustn't be older than the root.
   found = store.find(dir)
   log = Store.open_checked(found)
-  var input = open_audit_log(file, found)
+  var input = reading.open_unwatched(file)
+  found.confirm_in_place()
   comparison.compare(log, start, edit input)
   io.write_stdout("matches {log.root}, {audit_log.count_lines(edit input)} waiting\n")
 }
@@ -272,7 +277,8 @@ fn repair(dir: Path, file: Path?) {
 
   // As in `sync`, the reader mustn't be older than the turn.
   turn = folder.take_turn(folder.open_to_edit(dir))
-  var input = open_audit_log(file, turn.dir)
+  var input = reading.open_unwatched(file)
+  turn.dir.confirm_in_place()
   io.write_stdout("{store.rebuild(turn, Ledger.load(turn).last_mailed(), edit input)}\n")
 }
 

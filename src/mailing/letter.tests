@@ -1,4 +1,5 @@
 import system { FakeDisk }
+import storage/reading
 import storage/store { HeldStore }
 import verifier/samples { numbered_entries, root_of }
 
@@ -10,7 +11,7 @@ fn root_at(count: Int) -> Root { root_of(numbered_entries(count)) }
 fn new_log() -> (HeldStore, Ledger) {
   folder.create("log", [ledger.new_file()] + store.new_files())
   io.save("entries", numbered_entries(9).join("\n"))
-  var input = io.reader("entries")
+  var input = reading.open_fixed("entries")
   log = HeldStore.open(folder.open_to_edit("log")).append(edit input, :kept)
   mailed = Ledger.load(log.turn)
   (log, mailed)

@@ -6,6 +6,7 @@ import sha256
 import range/hashing { Hash, leaf_hash, leaf_input }
 import range/peaks { Count, Range, Root, Subtree, all_merged, is_root_of, match_leaves, max_count }
 import verifier/verify { lead_to, leaves_for }
+import ./reading { Input }
 
 // An entry, and the line of the file that should have it. Both count from 1.
 pub data Place { entry: Count, line: Count }
@@ -31,7 +32,7 @@ pub Mismatch is Shown {
 pub type Unfinished = kept | ignored
 
 // The next line without its LF, or none at the end of the input.
-pub fn read_line(edit input: io.Reader, unfinished: Unfinished) -> List<u8>? fails io.Error {
+pub fn read_line(edit input: Input, unfinished: Unfinished) -> List<u8>? fails io.Error {
   // It reads one line, and passes it on as it is. Only one that may be half written is held back.
   claim io.Reader.read_until.calls.size == 1
   claim if succeeds {
@@ -40,9 +41,7 @@ pub fn read_line(edit input: io.Reader, unfinished: Unfinished) -> List<u8>? fai
       and (result == line or (result is none and unfinished is :ignored))
   }
 
-  start = input.position()
-  line = try input.read_until('\n')
-  has_line_feed = input.position() > start + line.size
+  (line, has_line_feed) = try input.next_line()
   if has_line_feed or unfinished is :kept { line } else { none }
 }
 
@@ -57,20 +56,19 @@ pub spec fn are_continued(leaves: [Hash], range: Range, lines: [List<u8>]) -> Bo
 }
 
 // How many complete lines are left.
-pub fn count_lines(edit input: io.Reader) -> Int fails io.Error {
+pub fn count_lines(edit input: Input) -> Int fails io.Error {
   var count = 0
   while read_line(edit input, :ignored) is not none { count += 1 }
   count
 }
 
 // The leaf of the next line, which has to be there. It needn't end with an LF.
-pub fn read_leaf(edit input: io.Reader, place: Place) -> Hash fails io.Error | Mismatch {
+pub fn read_leaf(edit input: Input, place: Place) -> Hash fails io.Error | Mismatch {
   leaf_hash(read_line(edit input, :kept) else fail Mismatch.missing(place))
 }
 
 // Appends the next line to the range of those before it, and returns the nodes that this adds.
-pub fn append_line(edit range: Range, edit input: io.Reader) -> List<Hash>
-    fails io.Error | Mismatch {
+pub fn append_line(edit range: Range, edit input: Input) -> List<Hash> fails io.Error | Mismatch {
   require range.count < max_count
 
   leaf = read_leaf(edit input, Place { entry: range.count + 1, line: range.count + 1 })
@@ -80,7 +78,7 @@ pub fn append_line(edit range: Range, edit input: io.Reader) -> List<Hash>
 }
 
 // Fails unless the first lines give this root.
-pub fn verify(edit input: io.Reader, root: Root) fails io.Error | Mismatch {
+pub fn verify(edit input: Input, root: Root) fails io.Error | Mismatch {
   claim if succeeds {
     lines_read().size == root.count and lead_to(Range.new(), lines_read(), root)
   }

@@ -8,6 +8,7 @@ import range/peaks { Count, Range, Subtree, all_merged, is_root_of, match_leaves
 import verifier/verify { InclusionProof, included_at, lead_to, leaves_for }
 import ./audit_log { Mismatch, Place, are_continued, lines_read, read_line }
 import ./folder { Damaged }
+import ./reading { Input }
 import ./store { NodeReader, Store, damaged }
 
 // There would be a gap between the log's last entry and the file's first line.
@@ -20,7 +21,7 @@ type Trouble = damage(Damaged) | unreadable(io.Error)
 //
 // It accepts the lines by the root that they give. The stored leaves only serve to name a line that
 // differs, so damage to them can neither excuse a changed line nor hold up an unchanged file.
-pub fn compare(log: Store, start: Count, edit input: io.Reader)
+pub fn compare(log: Store, start: Count, edit input: Input)
     fails io.Error | Damaged | Mismatch | LateStart {
   require start >= 1
   claim never uses files except [files.read]

@@ -8,12 +8,12 @@ with Fs, Disk, FileInfo, FileControl = FakeDisk.new()
 fn compare_on_bad_disk(lines: [Text]) {
   folder.create("log", store.new_files())
   io.save("entries", numbered_entries(9).join("\n"))
-  var entries = io.reader("entries")
+  var entries = reading.open_fixed("entries")
   log = HeldStore.open(folder.open_to_edit("log")).append(edit entries, :kept)
 
-  io.save("audit.log", lines.join("\n"))
-  var input = io.reader("audit.log")
-  _ = input.fill(1000)  // So that the next read is of the range.
+  io.save("audit.log", "skipped\n" + lines.join("\n"))
+  var input = reading.open_unwatched("audit.log")
+  _ = input.next_line()  // This buffers the rest, so that the next read is of the range.
   Disk.read_at_yielding.answer_next(:failed(:other))
   compare(log.store, 1, edit input)
 }

@@ -16,6 +16,7 @@ import range/peaks {
 import verifier/verify { lead_to, leaves_for }
 import ./audit_log { Mismatch, Unfinished, are_continued, lines_read, read_line }
 import ./folder { Damaged, LogFolder, Turn }
+import ./reading { Input }
 
 pub const nodes_file = "range.mmr"
 const head_file = "head.json"
@@ -290,7 +291,7 @@ spec fn is_written(start: Int, end: Int) -> Bool {
 
 // Appends each line of the input as an entry. If it fails or is killed, all are stored or none are.
 // A failure doesn't tell which, so it ends the turn.
-pub fn HeldStore.append(take self, edit input: io.Reader, unfinished: Unfinished) -> HeldStore
+pub fn HeldStore.append(take self, edit input: Input, unfinished: Unfinished) -> HeldStore
     fails io.Error | Full {
   spec earlier = old @store.range
   spec start = committed_size(earlier.count)
@@ -312,7 +313,7 @@ pub fn HeldStore.append(take self, edit input: io.Reader, unfinished: Unfinished
 
   // No committed node is written over or cut off, and the count never goes down.
   claim before io.File.write_at(_, at, _) { at >= start }
-  claim before io.File.resize(_, size) { size == start and io.File.write_at never called }
+  claim before io.File.resize(_, size) { size == start and Turn.save never called }
   claim if succeeds { result.store.root.count >= @store.root.count }
 
   // What's written is the end of the file for the old entries and the lines so far.
@@ -334,11 +335,17 @@ pub fn HeldStore.append(take self, edit input: io.Reader, unfinished: Unfinished
       }
   }
 
+  // The input was confirmed after the last of them was read.
+  claim before Turn.save {
+    after read_line returned _ { Input.confirm returned _ }
+  }
+
   // By then all of its nodes are written, and a power cut can't lose them.
   claim before Turn.save<Head>(_, _, head) {
     is_written(start, committed_size(head.root.count))
       and after io.File.write_at(file, _, _) returned _ {
-        any io.File.sync(synced) returned _ { synced.name == file.name }
+        io.File.resize never called
+          and any io.File.sync(synced) returned _ { synced.name == file.name }
       }
   }
 
@@ -353,26 +360,33 @@ pub fn HeldStore.append(take self, edit input: io.Reader, unfinished: Unfinished
   file.resize(end)  // A run that failed may have left nodes that it never committed.
 
   spec var written = node_count(range.count)
-  while read_line(edit input, unfinished) is some(entry) {
-    invariant range.count == earlier.count + lines_read().size
-    invariant start <= end == written * hash_size
-    invariant is_written(start, end)
-    invariant every io.File.write_at(target, _, _) returned _ { target.name == file.name }
-    invariant written + nodes.size == node_count(range.count)
-    invariant every leaves: List<Hash> {
-      if are_continued(leaves, earlier, lines_read()) {
-        match_leaves(range.peaks, leaves, 0) and nodes == nodes_of(leaves, range.count)[written..]
+  {
+    while read_line(edit input, unfinished) is some(entry) {
+      invariant range.count == earlier.count + lines_read().size
+      invariant start <= end == written * hash_size
+      invariant is_written(start, end)
+      invariant every io.File.write_at(target, _, _) returned _ { target.name == file.name }
+      invariant written + nodes.size == node_count(range.count)
+      invariant every leaves: List<Hash> {
+        if are_continued(leaves, earlier, lines_read()) {
+          match_leaves(range.peaks, leaves, 0) and nodes == nodes_of(leaves, range.count)[written..]
+        }
+      }
+
+      if not range.can_append(0) { fail Full {} }
+      range.append(Subtree { height: 0, hash: leaf_hash(entry) }, edit nodes)
+      proof layout.leaf_adds_nodes(range.count)
+      if nodes.size >= nodes_per_write {
+        proof rest_of_file(range.count, written)
+        spec written += nodes.size
+        flush(file, edit end, edit nodes)
       }
     }
 
-    if not range.can_append(0) { fail Full {} }
-    range.append(Subtree { height: 0, hash: leaf_hash(entry) }, edit nodes)
-    proof layout.leaf_adds_nodes(range.count)
-    if nodes.size >= nodes_per_write {
-      proof rest_of_file(range.count, written)
-      spec written += nodes.size
-      flush(file, edit end, edit nodes)
-    }
+    input.confirm()
+  } catch io.Error(e) {
+    if e.reason is :changed { file.resize(committed_size(@store.range.count)) }
+    fail e
   }
 
   proof rest_of_file(range.count, written)
@@ -386,7 +400,7 @@ pub fn HeldStore.append(take self, edit input: io.Reader, unfinished: Unfinished
 // Replaces the range's file with the nodes of the input's first lines, and returns the latest root.
 // Those lines have to give both that root and the last one that was mailed. Until they have, the
 // old file stays as it is.
-pub fn rebuild(turn: Turn, mailed: Root, edit input: io.Reader) -> Root
+pub fn rebuild(turn: Turn, mailed: Root, edit input: Input) -> Root
     fails io.Error | Damaged | Mismatch {
   // It changes only the range's file, by a save that takes effect only if the call succeeds.
   claim before io.Folder.save_with(_, name, _, is_durable) { name == nodes_file and is_durable }
@@ -412,7 +426,7 @@ pub fn rebuild(turn: Turn, mailed: Root, edit input: io.Reader) -> Root
 }
 
 // Passes `add` the nodes of the input's first lines, and fails unless those give both roots.
-fn replay(mailed: Root, root: Root, edit input: io.Reader, add: fn([u8]) fails io.Error)
+fn replay(mailed: Root, root: Root, edit input: Input, add: fn([u8]) fails io.Error)
     fails io.Error | Mismatch {
   require mailed.count <= root.count
   claim if succeeds {
