@@ -1793,3 +1793,15 @@ test "whenever its file changes, sync stores one version, and only refuses a rew
     expect versions_taken("sync", change, each(0, 6)) == expected
   })
 }
+
+test "a power cut doesn't take back lines that sync has stored, even if it may only read them"
+    with scenarios {
+  with_log(() => {
+    write_file("audit.log", lines(0, 2))
+    overwrite("audit.log", lines(0, 5))
+    main_host().run_function(() => file_details.chmod("audit.log", 0o400))
+    expect run_command("sync -d log audit.log") == printed(root_at(5))
+    power_loss()
+    expect run_command("check -d log audit.log") == matching(5, 0)
+  })
+}
