@@ -1805,3 +1805,28 @@ test "a power cut doesn't take back lines that sync has stored, even if it may o
     expect run_command("check -d log audit.log") == matching(5, 0)
   })
 }
+
+test "whatever fails, a power cut leaves the audit log with each line that's stored"
+    with scenarios {
+  set_time_limit(120s)
+  with_log(() => {
+    grow(0, 2)
+    write_file("audit.log", lines(0, 2))
+    overwrite("audit.log", lines(0, 5))
+    _ = simulate(() => run_command("sync -d log audit.log"))
+    power_loss()
+    expect run_command("check -d log audit.log").exit_code == 0
+  })
+}
+
+test "if the disk can't flush the audit log, sync stores nothing" with scenarios {
+  with_log(() => {
+    write_file("audit.log", "")
+    overwrite("audit.log", lines(0, 5))
+    (since, earlier) = (checkpoint(), log_files())
+    set_disk_fault(:error_after(1))  // The first flush is of the log's folder.
+    outcome = run_command("sync -d log audit.log")
+    expect outcome.exit_code == 2 and outcome.stderr.contains(`"audit.log"`)
+    expect log_files() == earlier and since.outgoing_calls("MAIL").is_empty()
+  })
+}

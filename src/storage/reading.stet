@@ -76,6 +76,12 @@ pub fn Input.next_line(edit self) -> (List<u8>, Bool)? fails io.Error {
 
 // Fails with `changed` unless the file still has all that has been read, and has kept its rule.
 pub fn Input.confirm(self) fails io.Error {
+  // The audit log only passes once it's on disk, unless it's of a kind that can't be flushed.
+  claim if succeeds and @source is some(source) and source.rule is :growing(_) {
+    (any io.File.sync(file) returned _ { file.name == source.file.name })
+      or any io.File.sync(_) failed io.Error(e) { e.reason is :invalid | :unsupported }
+  }
+
   source = @source else return
   now = file_details.metadata_of(source.file)
   is_untouched = now.size == source.first.size and now.modified == source.first.modified
