@@ -1,7 +1,7 @@
 # Notes
 
 ## Open questions about the spec
-None.
+- **Should `sync` also flush the audit log's name?** It flushes the file, but not the folder that it's in, since that would take leave to read any folder, in package.stet and from the system. Most disks keep a new file's name along with its contents. The README gives the limit.
 
 ## Rules that must always hold
 1. The peaks are exactly the set bits of the entry count, and get strictly lower from left to right.
@@ -17,6 +17,7 @@ None.
 11. Neither `add-witness` nor `remove-witness` changes the root or any entry's proof, or which of the other witnesses are due a mail.
 12. A run changes only the log that it began in, and mails only that log's roots.
 13. Overwriting a file during a run never stores a line that the file didn't have, within the limit that README.md gives.
+14. `sync` stores a file's lines only once they're on disk, unless the file can't be flushed at all.
 
 ## Other rules
 - An entry is a line's exact bytes without its LF. A blank line is an entry, and a CR is part of one. `append` also stores a last line with no LF. So entry numbers match the audit log's line numbers.
@@ -32,6 +33,7 @@ None.
 - A run goes by the file that it opened. Renaming it or changing its permissions isn't a change, and for `append`, nor is deleting it or renaming another over it. For `sync`, a deleted file has changed, unless one that has taken its name begins with what was read.
 - What `sync` has read includes a half-written last line. So it may refuse a file whose writer fills in space that it had padded.
 - If a line doesn't match because the file was rewritten as `sync` read it, that's reported as a change, with exit code 2.
+- `sync` flushes its file on every run, even if no line is waiting. `append` doesn't flush its own.
 - A run whose folder is moved, replaced or relinked finishes in the log that it began in. It fails instead if it has still to open its input, which may be the other log's by then, or to follow a link inside the folder.
 - One of the log's files may be a link to another in its folder, but it's never saved through one. So such a range.mmr can be appended to but not repaired, and such a witnesses.json only edited by hand.
 - `init` changes nothing if one of the log's files is already there with other contents.

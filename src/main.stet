@@ -106,6 +106,7 @@ claim never uses files except [
   folder.open_to_edit,
   io.Folder.lock,
   io.Folder.sync,
+  Input.confirm,
   folder.create,
   HeldStore.append,
   store.rebuild,
@@ -194,7 +195,7 @@ fn sync(dir: Path, start: Start, file: Path?) -> u8 {
 
   claim HeldStore.append.calls.size <= 1 and reading.open_growing.calls.size <= 1
   claim before reading.open_growing(_) { HeldStore.open returned _ }
-  claim reading.open_unwatched never called
+  claim reading.open_unwatched never called and reading.open_fixed never called
   claim before announce.mail_root { HeldStore.append returned _ }
 
   through = relay.from_environment()

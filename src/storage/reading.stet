@@ -32,8 +32,16 @@ pub fn open_fixed(path: Path?) -> Input fails io.Error {
   input
 }
 
-// For the audit log, which has to keep what's read from it.
+// For the audit log, which has to keep what's read from it, even through a power cut.
 pub fn open_growing(path: Path?) -> Input fails io.Error {
+  claim if succeeds {
+    if result.source is some(source) {
+      source.rule is :growing(_)
+    } else {
+      every file_details.metadata_of(_) returned found { found.kind is not :file }
+    }
+  }
+
   opened = if path is some(named) { some(io.open(named)) } else { io.open_stdin() }
   file = take opened else return Input { source: source_of_stdin(), reader: io.stdin() }
   first = file_details.metadata_of(file)
@@ -60,6 +68,8 @@ fn source_of_stdin() -> Source? {
 
 // The next line without its LF, and whether it had one, or none at the end of the input.
 pub fn Input.next_line(edit self) -> (List<u8>, Bool)? fails io.Error {
+  claim identical(@source, old @source)
+
   start = @reader.position()
   line = try (@reader.read_until('\n') catch e {
     fail if @source is none { e } else { explained(e) }
@@ -76,6 +86,8 @@ pub fn Input.next_line(edit self) -> (List<u8>, Bool)? fails io.Error {
 
 // Fails with `changed` unless the file still has all that has been read, and has kept its rule.
 pub fn Input.confirm(self) fails io.Error {
+  claim never uses files except [files.read, io.File.sync]
+
   // The audit log only passes once it's on disk, unless it's of a kind that can't be flushed.
   claim if succeeds and @source is some(source) and source.rule is :growing(_) {
     (any io.File.sync(file) returned _ { file.name == source.file.name })
@@ -83,6 +95,10 @@ pub fn Input.confirm(self) fails io.Error {
   }
 
   source = @source else return
+
+  // This comes first, so that a change during a slow flush is still noticed.
+  if source.rule is :growing(_) { flush(source.file) }
+
   now = file_details.metadata_of(source.file)
   is_untouched = now.size == source.first.size and now.modified == source.first.modified
 
@@ -100,12 +116,20 @@ pub fn Input.confirm(self) fails io.Error {
         fail source.file.error(:changed)
       }
 
+      flush(successor)
       return @find_in(successor, source.start)
     }
     :growing(_) => {}
   }
 
   @find_in(source.file, source.start)
+}
+
+// Some files can't be flushed at all, such as those in /proc or on a CD.
+fn flush(file: io.File) {
+  file.sync() catch e {
+    if e.reason is not :invalid | :unsupported { fail e }
+  }
 }
 
 fn Input.find_in(self, file: io.File, start: Size) {
