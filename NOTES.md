@@ -18,6 +18,7 @@
 12. A run changes only the log that it began in, and mails only that log's roots.
 13. Overwriting a file during a run never stores a line that the file didn't have, within the limit that README.md gives.
 14. `sync` stores a file's lines only once they're on disk, unless the file can't be flushed at all.
+15. A relay's limit on mails per connection leaves no witness without the root.
 
 ## Other rules
 - An entry is a line's exact bytes without its LF. A blank line is an entry, and a CR is part of one. `append` also stores a last line with no LF. So entry numbers match the audit log's line numbers.
@@ -25,7 +26,8 @@
 - A root counts as mailed once the relay takes it. If it isn't known whether the relay did, the root is sent again, so a witness may get it twice. `verify` accepts a repeat.
 - After a failed mail, witnesses may hold different roots. So a mail has a proof from the last root mailed to anyone, from the last one that the relay took for this witness, and from each later one that may have reached them. There's no limit: each root whose fate is unknown adds about 2 KB, until the relay takes a mail for that witness.
 - `prove-since` goes to the latest root, even one whose mail failed.
-- A witness who missed some roots gets only the latest. One who is refused doesn't hold up the others, and is tried again on every run. The others are only given up on if the relay fails before it's told who a mail is for.
+- A witness who missed some roots gets only the latest. One who is refused doesn't hold up the others, and is tried again on every run. The others are only given up on if the relay fails before it's told who a mail is for, on a connection where it has taken no mail.
+- Any refusal on a connection that has taken mail may be the relay's limit, so that mail is tried once more, on a new connection. One whose fate is unknown waits for the next run.
 - A witness is known by the exact spelling of their address, so `ann@example.org` and `ann@Example.org` are two, and each gets a mail.
 - `verify` rejects a text with two blocks, or with any invalid proof, even one that this witness doesn't need.
 - `append` and `sync` store nothing if the relay's setting or witnesses.json is wrong, or if the range doesn't extend the last root mailed. A mistake in witnesses.json counts as damage, with exit code 1.

@@ -47,13 +47,19 @@ spec fn was_offered(witness: Str) -> Bool {
   any mail.Session.send(_, message) returned _ { recipient(message) == witness }
 }
 
-// Whether the relay has failed before it knew who a mail was for.
+// Whether the relay's last answer was to fail before it knew who a mail was for. Unless it was just
+// being connected to, one such failure after a mail that it took isn't enough.
 spec fn is_relay_unusable() -> Bool {
-  any mail.Session.send returned outcome {
-    outcome is :rejected(receipt) | :retry(receipt)
-      and receipt.is_server_fault
-      and receipt.stage is not :recipients | :data | :body | :end_of_data
-  }
+  last mail.Session.send returned outcome
+    and outcome is :rejected(receipt) | :retry(receipt)
+    and receipt.is_server_fault
+    and (receipt.stage is :connect | :greeting | :hello | :tls | :sign_in
+      or (receipt.stage is :reset | :sender and has_tried_since_last_mail(2)))
+}
+
+// Whether this many mails have been offered since the relay last took one, if it has.
+spec fn has_tried_since_last_mail(count: Int) -> Bool {
+  after mail.Session.send returned :accepted(_) { mail.Session.send.calls.size >= count }
 }
 
 // Whether the proofs for this witness couldn't be read out of the range.
@@ -239,6 +245,7 @@ fn send_all(
   claim is_relay_unusable() or every outgoing in outbox { was_offered(outgoing.witness) }
 
   var session = mail.new_session(relay, mail.Options {}), missed = List<Missed>()
+  var has_taken_mail = false  // On the connection that's open.
   for at, outgoing in outbox {
     invariant is_up_to_date(mailed, old mailed, root)
     invariant every done in 0..at {
@@ -246,9 +253,18 @@ fn send_all(
     }
 
     invariant every done in 0..at { was_offered(outbox[done].witness) }
+    invariant has_taken_mail or has_tried_since_last_mail(1)
+
+    var outcome = session.send(outgoing.message)
+    if has_taken_mail and outcome is not :accepted(_) {
+      session.close()
+      if may_be_over_limit(outcome) { outcome = session.send(outgoing.message) }
+    }
+
+    has_taken_mail = outcome is :accepted(_)
 
     witness = outgoing.witness
-    match session.send(outgoing.message) {
+    match outcome {
       :accepted(_) => mailed.record_accepted(witness, root)
       :outcome_unknown(_) | :partly_accepted(_) => {
         mailed.record_attempt(witness, root)
@@ -272,6 +288,13 @@ fn send_all(
 
   session.close()
   missed
+}
+
+// A relay that takes only so many mails on a connection may refuse the next with any code, at any
+// step of it. A failure before those steps was on a new connection already.
+fn may_be_over_limit(outcome: mail.SendResult) -> Bool {
+  outcome is :rejected(receipt) | :retry(receipt)
+    and receipt.stage is :reset | :sender | :recipients | :data | :body | :end_of_data
 }
 
 // The library also blames the relay for a 530 to one address, which others may not get.
