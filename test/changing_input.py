@@ -98,13 +98,20 @@ for way in WAYS:
     expect_stored(append_after(way, tidy_up), b"bob paid 9002\n")
 
 # The file is rewritten once sync has begun to write the hashes of its first lines.
-old, new = [b"".join(b"%s %d\n" % (word, n) for n in range(600_000)) for word in [b"ann", b"cyril"]]
+old, new = [b"".join(b"%s %d\n" % (word, n) for n in range(150_000)) for word in [b"ann", b"cyril"]]
 for way in WAYS:
-    empty = new_log()
-    write(way, old)
-    process = start("sync", way)
-    wait_until(lambda: os.path.getsize("log/range.mmr") > 0)
-    process.send_signal(signal.SIGSTOP)
+    for _ in range(20):
+        empty = new_log()
+        write(way, old)
+        process = start("sync", way)
+        wait_until(lambda: os.path.getsize("log/range.mmr") > 0)
+        process.send_signal(signal.SIGSTOP)
+        if os.path.getsize("log/range.mmr") < 64 * 100_000:
+            break
+        process.kill()  # On a busy machine, it may be stopped too late.
+        process.communicate()
+    else:
+        raise AssertionError("sync was never stopped as it read")
     write(way, new, "r+b")
     process.send_signal(signal.SIGCONT)
     expect_refused(process, empty)
@@ -120,7 +127,7 @@ for way in WAYS:
         with open("in", "ab", buffering=0) as file:
             for at in range(0, len(old), 7):
                 file.write(old[at:at + 7])
-                if is_done.is_set():
+                if is_done.wait(0.0001):
                     return
 
     writer = threading.Thread(target=grow)
