@@ -93,6 +93,14 @@ pub fn Turn.remove_leftovers(self, files: [Str]) fails io.Error {
 // Makes a new log's files, from their names and contents. It changes nothing if any is there with
 // other contents, so it can finish what a crash left, but can't wipe a log that has begun.
 pub fn create(path: Path, files: [(Text, Text)]) fails io.Error {
+  claim io.Folder.open_or_create.calls.size <= 1
+  claim never uses files except [
+    files.read,
+    io.Folder.open_or_create,
+    io.Folder.lock,
+    io.Folder.save,
+  ]
+
   dir = io.Folder.open_or_create(path)
   _lock = dir.lock()
   for (name, contents) in files {

@@ -385,6 +385,7 @@ pub fn HeldStore.append(take self, edit input: Input, unfinished: Unfinished) ->
 
     input.confirm()
   } catch io.Error(e) {
+    // A refused input leaves nothing behind.
     if e.reason is :changed { file.resize(committed_size(@store.range.count)) }
     fail e
   }
