@@ -10,7 +10,7 @@ import tasks
 import range/hashing { leaf_hash }
 import range/layout { node_count }
 import verifier/messages { Inclusion }
-import verifier/samples { consistency_of, inclusion_of, numbered_entries, root_of }
+import verifier/samples { consistency_of, inclusion_of, numbered_entries, root_at, root_of }
 
 fn with_tool(scene: fn()) {
   scenarios.run(main, autostart: false, settings: ["SMTP={mail_relay_address("smtp")}"], scene)
@@ -27,10 +27,10 @@ fn with_log(scene: fn()) {
   })
 }
 
+fn as_text(entries: [Text]) -> Text { entries.map(entry => "{entry}\n").join("") }
+
 // The lines of the entries that take a log from one count to another.
-fn lines(from: Int, to: Int) -> Text {
-  numbered_entries(to)[from..].map(entry => "{entry}\n").join("")
-}
+fn lines(from: Int, to: Int) -> Text { as_text(numbered_entries(to)[from..]) }
 
 fn grow(from: Int, to: Int) {
   expect run_command("append -d log", input: lines(from, to)) == printed(root_at(to))
@@ -46,8 +46,6 @@ fn flip_node(position: Int) {
   nodes[position * 32] ^= 1
   write_file("log/range.mmr", nodes)
 }
-
-fn root_at(count: Int) -> Root { root_of(numbered_entries(count)) }
 
 fn printed(root: Root) -> CommandResult { CommandResult { stdout: "{root}\n" } }
 
@@ -149,13 +147,11 @@ test "of two different inits at once, only one succeeds" with scenarios {
 test "a damaged peak or a short file stops an append" with scenarios {
   with_log(() => {
     grow(0, 3)
-    var nodes = stored_nodes()
-    nodes[2 * 32] ^= 1
-    write_file("log/range.mmr", nodes)
+    flip_node(2)
     expect run_command("append -d log", input: "x\n")
       == failed(1, "range.mmr is damaged: its peaks don't match the root in head.json")
 
-    write_file("log/range.mmr", nodes[..100])
+    write_file("log/range.mmr", stored_nodes()[..100])
     expect run_command("append -d log", input: "x\n")
       == failed(1, "range.mmr is damaged: it has been cut short")
   })
@@ -228,9 +224,7 @@ test "there's no proof of what the log doesn't have" with scenarios {
 test "a damaged node below a peak gives no proof" with scenarios {
   with_log(() => {
     grow(0, 4)
-    var nodes = stored_nodes()
-    nodes[0] ^= 1
-    write_file("log/range.mmr", nodes)
+    flip_node(0)
     expect run_command("prove-entry -d log 2")
       == failed(1, "range.mmr is damaged: the proof of entry 2 doesn't verify")
     expect run_command("prove-since -d log 1").exit_code == 1
@@ -413,14 +407,22 @@ test "runs at the same time mail their roots in order" with scenarios {
   })
 }
 
-fn set_witnesses(names: [Str]) {
-  witnesses = names.map(name => Address.of("{name}@example.com") else panic("it is an address"))
-  write_file("log/witnesses.json", folder.encode(Config {
-    name: "Log",
-    sender: "log@example.com",
-    witnesses,
-  }))
+// These three write a log's files by hand. They share no code with the program, and lay the JSON
+// out differently, so a test can tell whether a file has been saved since.
+fn write_head(root: Str) { write_file("log/head.json", "\{\"root\": \"{root}\"}") }
+
+fn write_ledger(latest: [(Str, Str)]) {
+  fields = latest.map(((address, root)) => "\"{address}\": [\"{root}\"]").join(", ")
+  write_file("log/mailed.json", "\{\"latest\": \{{fields}}}")
 }
+
+fn write_config(witnesses: [Text]) {
+  listed = witnesses.map(address => "\"{address}\"").join(", ")
+  start = `{"name": "Log", "sender": "log@example.com", "witnesses": `
+  write_file("log/witnesses.json", "{start}[{listed}]}")
+}
+
+fn set_witnesses(names: [Str]) { write_config(names.map(name => "{name}@example.com")) }
 
 test "witnesses can join, leave, come back and be listed twice" with scenarios {
   with_log(() => {
@@ -613,7 +615,7 @@ test "whichever node is damaged, just those whose proofs verify are mailed" (
   })
 }
 
-// The ticket's example of an audit log, with two of its roots. Its last line is half written.
+// An audit log, with two of its roots. Its last line is half written.
 const payroll =
   "ann signed in\nann paid bob\n\nbob signed in\nbob paid cy\ncy signed in\ncy paid ann\ncy sig"
 
@@ -661,7 +663,7 @@ fn matching(count: Int, waiting: Int) -> CommandResult {
   CommandResult { stdout: "matches {root_at(count)}, {waiting} waiting\n" }
 }
 
-test "check gives the ticket's answers" with scenarios {
+test "check counts the waiting lines, or names the first entry at fault" with scenarios {
   with_log(() => {
     write_file("audit.log", payroll)
     expect run_command("append -d log", input: payroll.cut_text("cy signed in").0).exit_code == 0
@@ -681,7 +683,7 @@ test "check gives the ticket's answers" with scenarios {
   })
 }
 
-// What the ticket has `check` answer, for a log of the first `count` numbered entries.
+// What `check` should answer, for a log of the first `count` numbered entries.
 fn plain_check(count: Int, start: Int, text: Str) -> CommandResult {
   var file_lines = text.split('\n').list()
   complete = file_lines.size - 1
@@ -712,14 +714,8 @@ fn edited_file(start: Int, end: Int, edits: [(u8, Edit)], cut: Int) -> Text {
     }
   }
 
-  text = file_lines.map(line => "{line}\n").join("")
+  text = as_text(file_lines)
   text.first_bytes(max(text.size - cut, 0))
-}
-
-fn log_files() -> List<List<u8>?> {
-  ["head.json", "mailed.json", "range.mmr", "witnesses.json"].map(
-    name => read_file_bytes("log/{name}")
-  )
 }
 
 type FewEdits = List<(u8, Edit)> where it.size <= 2
@@ -734,7 +730,7 @@ test "check and sync agree with a plain comparison" (sizes: [u8; 4], edits: FewE
     expected = plain_check(count, start, text)
     expect run_command("check -d log --start {start}", input: text) == expected
 
-    (since, earlier) = (checkpoint(), log_files())
+    (since, earlier) = (checkpoint(), files_in("log"))
     outcome = run_command("sync -d log --start {start}", input: text)
     if expected.exit_code == 0 {
       waiting = text.split('\n').list()[..text.count("\n")].map(line => copy line)
@@ -742,7 +738,7 @@ test "check and sync agree with a plain comparison" (sizes: [u8; 4], edits: FewE
       expect outcome == printed(root_of(numbered_entries(count) + added))
     } else {
       expect outcome == expected
-      expect log_files() == earlier and since.outgoing_calls("MAIL").is_empty()
+      expect files_in("log") == earlier and since.outgoing_calls("MAIL").is_empty()
     }
   })
 }
@@ -962,20 +958,21 @@ test "syncs at the same time store each line of a growing file once" with scenar
   })
 }
 
-test "repair gives the ticket's answers" with scenarios {
+test "repair rebuilds a lost range with no list of witnesses, but not from a changed file"
+    with scenarios {
   with_tool(() => {
-    write_file("log/head.json", `{"root": "` + payroll_at_5 + `"}`)
-    write_file("log/mailed.json", `{"latest": {"ann@example.org": ["` + payroll_at_3 + `"]}}`)
+    write_head(payroll_at_5)
+    write_ledger([("ann@example.org", payroll_at_3)])
     write_file("audit.log", payroll)
     expect run_command("SMTP= repair -d log audit.log")
       == CommandResult { stdout: "{payroll_at_5}\n" }
 
-    repaired = log_files()
+    repaired = files_in("log")
     expect run_command(
       "repair -d log",
       input: "ann signed in\nann paid eve\n\nbob signed in\nbob paid cy\n",
     ) == failed(1, "the file doesn't begin with the entries of the root {payroll_at_3}")
-    expect log_files() == repaired
+    expect files_in("log") == repaired
     expect run_command("check -d log audit.log")
       == CommandResult { stdout: "matches {payroll_at_5}, 2 waiting\n" }
   })
@@ -996,7 +993,7 @@ test "whatever the damage, repair puts every file back as it was" (sizes: [u8; 3
   count = Int(sizes[0]) % 20
   with_log(() => {
     grow_past_mail(Int(sizes[1]) % (count + 1), count)
-    (since, intact) = (checkpoint(), log_files())
+    (since, intact) = (checkpoint(), files_in("log"))
     match damage {
       :flipped(position) => if count > 0 { flip_node(Int(position) % node_count(count)) }
       :cut_short(size) => write_file("log/range.mmr", stored_nodes().first_items(size % 1000))
@@ -1006,7 +1003,7 @@ test "whatever the damage, repair puts every file back as it was" (sizes: [u8; 3
 
     text = lines(0, count + sizes[2] % 3)
     expect run_command("repair -d log", input: text.trim()) == printed(root_at(count))
-    expect log_files() == intact and since.outgoing_calls("MAIL").is_empty()
+    expect files_in("log") == intact and since.outgoing_calls("MAIL").is_empty()
   })
 }
 
@@ -1014,13 +1011,13 @@ test "repair changes nothing if a line is changed or missing" with scenarios {
   with_log(() => {
     grow_past_mail(3, 6)
     flip_node(0)
-    earlier = log_files()
+    earlier = files_in("log")
     for number in 1..=6 {
       expect run_command("repair -d log", input: lines(0, number - 1) + "x\n" + lines(number, 8))
         == not_beginning_with(root_at(if number <= 3 { 3 } else { 6 }))
       expect run_command("repair -d log", input: lines(0, number - 1))
         == failed(1, "entry {number} (line {number}) is missing")
-      expect log_files() == earlier
+      expect files_in("log") == earlier
     }
   })
 }
@@ -1036,11 +1033,11 @@ test "repair refuses a root that doesn't extend the last one mailed" with scenar
       (List.filled_by(3, at => "forged {at}"), not_beginning_with(root_at(3))),
       (List.filled_by(5, at => "forged {at}"), not_beginning_with(root_at(3))),
     )
-    write_file("log/head.json", `{"root": "` + "{root_of(entries)}" + `"}`)
-    earlier = log_files()
+    write_head("{root_of(entries)}")
+    earlier = files_in("log")
     expect run_command("repair -d log", input: entries.join("\n")) == expected
     expect run_command("repair -d log", input: lines(0, 5)).exit_code == 1
-    expect log_files() == earlier
+    expect files_in("log") == earlier
   })
 }
 
@@ -1056,11 +1053,11 @@ test "whatever fails, repair mends all of the range or leaves it as it was" with
 test "on a full disk, repair leaves the range as it was" with scenarios {
   with_log(() => {
     grow(0, 6)
-    earlier = log_files()
+    earlier = files_in("log")
     set_disk_fault(:full)
     outcome = run_command("repair -d log", input: lines(0, 6))
     expect outcome.exit_code == 2 and outcome.stderr.contains("the disk is full")
-    expect log_files() == earlier
+    expect files_in("log") == earlier
   })
 }
 
@@ -1100,13 +1097,9 @@ test "an added witness gets the latest root from the next run, and nobody else d
 test "add-witness goes by exact spelling, and leaves a file that lists them already"
     with scenarios {
   with_log(() => {
-    listed = `["bob@example.com", "ann@example.com", "bob@example.com"]`
-    write_file(
-      "log/witnesses.json",
-      `{"name": "Log", "sender": "log@example.com", "witnesses": ` + listed + "}",
-    )
-    earlier = log_files()
-    expect add_witness("ann") == listing(["bob", "ann"]) and log_files() == earlier
+    set_witnesses(["bob", "ann", "bob"])
+    earlier = files_in("log")
+    expect add_witness("ann") == listing(["bob", "ann"]) and files_in("log") == earlier
     expect add_witness("Ann") == listing(["bob", "ann", "Ann"])
   })
 }
@@ -1127,11 +1120,11 @@ const witness_commands: List<Text> = ["add-witness", "remove-witness"]
 
 test "the list isn't changed for an address that init would refuse" with scenarios {
   with_log(() => {
-    earlier = log_files()
+    earlier = files_in("log")
     for command in witness_commands {
       for address in ["", "''", "bob", "'Bob <bob@example.com>'", "' bob@example.com'", "a%b@c.d"] {
         outcome = run_command("{command} -d log {address}")
-        expect outcome.exit_code == 2 and outcome.stdout.is_empty() and log_files() == earlier
+        expect outcome.exit_code == 2 and outcome.stdout.is_empty() and files_in("log") == earlier
       }
     }
   })
@@ -1141,12 +1134,12 @@ test "the list isn't changed in a folder with no log, even if init was begun the
   with_log(() => {
     set_witnesses(["ann", each("bob", "cy")])
     remove_file("log/head.json")
-    earlier = log_files()
+    earlier = files_in("log")
     for command in witness_commands {
       expect run_command("{command} -d log bob@example.com")
         == failed(2, `"log/head.json": no such file or folder`)
       expect run_command("{command} -d lost bob@example.com").exit_code == 2
-      expect log_files() == earlier and read_file("lost/witnesses.json") is none
+      expect files_in("log") == earlier and read_file("lost/witnesses.json") is none
     }
   })
 }
@@ -1157,11 +1150,11 @@ test "damaged settings are reported, and left as they are" with scenarios {
     intact = read_file("log/witnesses.json") else panic("the log has its settings")
     (right, wrong) = each(("]", ",]"), (`{`, `{"note": 1,`), ("ann@example.com", "ann"))
     write_file("log/witnesses.json", intact.replace(right, wrong))
-    earlier = log_files()
+    earlier = files_in("log")
     for command in witness_commands {
       outcome = run_command("{command} -d log bob@example.com")
       expect outcome.exit_code == 1 and outcome.stderr.contains("witnesses.json is damaged")
-      expect outcome.stdout.is_empty() and log_files() == earlier
+      expect outcome.stdout.is_empty() and files_in("log") == earlier
     }
   })
 }
@@ -1185,30 +1178,16 @@ fn is_on_disk(name: Str) -> Bool {
   main_host().edit_disk(disk => disk.files.any((_, bytes) => bytes.contains("{name}@example.com")))
 }
 
-test "add-witness and remove-witness give the ticket's answers" with scenarios {
+test "each change to the witnesses prints the list without repeats, or is refused" with scenarios {
   payroll_at_2 = "2:ed819f569656ea3259055e8fda27450a26d80d0348ad3bfe25e366d58e110ad4"
   with_tool(() => {
-    write_file("log/head.json", `{"root": "` + payroll_at_5 + `"}`)
-    write_file(
-      "log/mailed.json",
-      """
-        \{"latest": \{
-          "ann@example.org": ["{payroll_at_5}"],
-          "bob@example.org": ["{payroll_at_3}"],
-          "dee@example.org": ["{payroll_at_2}"]
-        }}
-        """,
-    )
-    write_file(
-      "log/witnesses.json",
-      """
-        \{
-          "name": "Payroll",
-          "sender": "audit@example.com",
-          "witnesses": ["bob@example.org", "ann@example.org", "bob@example.org"]
-        }
-        """,
-    )
+    write_head(payroll_at_5)
+    write_ledger([
+      ("ann@example.org", payroll_at_5),
+      ("bob@example.org", payroll_at_3),
+      ("dee@example.org", payroll_at_2),
+    ])
+    write_config(["bob@example.org", "ann@example.org", "bob@example.org"])
     expect run_command("repair -d log", input: payroll).stdout == "{payroll_at_5}\n"
 
     steps: List<(Str, Str, Int, Str)> = [
@@ -1249,13 +1228,13 @@ test "an unknown address or the only witness isn't removed, and nothing changes"
   with_log(() => {
     grow(0, 2)
     set_witnesses(["ann", "ann"])
-    earlier = log_files()
+    earlier = files_in("log")
     expect remove_witness("ann") == failed(2, "ann@example.com is the only witness left")
     for name in ["Ann", "Bob", "log"] {
       expect remove_witness(name) == failed(2, "{name}@example.com is neither listed nor on record")
     }
 
-    expect log_files() == earlier
+    expect files_in("log") == earlier
   })
 }
 
@@ -1277,9 +1256,9 @@ test "nobody is removed while the record of mail is damaged or lost" with scenar
     grow(0, 2)
     is_lost = each(false, true)
     if is_lost { remove_file("log/mailed.json") } else { write_file("log/mailed.json", "[") }
-    earlier = log_files()
+    earlier = files_in("log")
     expect remove_witness("bob").exit_code == if is_lost { 2 } else { 1 }
-    expect log_files() == earlier
+    expect files_in("log") == earlier
   })
 }
 
@@ -1409,21 +1388,14 @@ test "a run that waited for its turn doesn't mail someone who was removed meanwh
   })
 }
 
-test "a folder whose path ends in /. gives the ticket's answers" with scenarios {
+test "a log can be repaired, edited and begun by a path that ends in /." with scenarios {
   at_1 = "1:e0ac33b6574f9bea3bb862f51e9cf6122eec5066cb1f5319edfba80248ca68da"
   at_4 = "4:a67e7a0cb33289af11c2714abfcf4dd61f3749f9a9384c567ff297acad7624f2"
   at_6 = "6:b81720072849c455ae0f88bd98f25a4e08959ed9797d951cbc6d52d34b07d4d6"
   with_tool(() => {
-    write_file("log/head.json", `{"root": "` + at_6 + `"}`)
-    write_file(
-      "log/mailed.json",
-      "\{\"latest\": \{\"ann@example.org\": [\"{at_6}\"], \"bob@example.org\": [\"{at_4}\"]}}",
-    )
-    write_file(
-      "log/witnesses.json",
-      `{"name": "Payroll", "sender": "audit@example.com", `
-        + `"witnesses": ["ann@example.org", "bob@example.org"]}`,
-    )
+    write_head(at_6)
+    write_ledger([("ann@example.org", at_6), ("bob@example.org", at_4)])
+    write_config(["ann@example.org", "bob@example.org"])
     write_file("log/witnesses.json~", "bob@example.org\n")
     write_file(
       "audit.log",
@@ -1679,12 +1651,12 @@ test "append refuses a file that's overwritten while it waits for its turn" with
     second = start_command("append -d log batch")
     expect second.wait_for_exit(1s) is none
 
-    (since, earlier) = (checkpoint(), log_files())
+    (since, earlier) = (checkpoint(), files_in("log"))
     overwrite("batch", each("bob paid 9000\n", "bob paid 9\n", "bob\n", "ann paid 5\nbob\n"))
     first.close_input()
     expect first.wait_for_exit(1m) == 0 and second.wait_for_exit(1m) == 2
     expect second.stdout().is_empty() and second.stderr().contains("changed")
-    expect log_files() == earlier and since.outgoing_calls("MAIL").is_empty()
+    expect files_in("log") == earlier and since.outgoing_calls("MAIL").is_empty()
   })
 }
 
@@ -1695,8 +1667,6 @@ type FileChange = grown | lengthened | same_size | same_size_and_time | cut_shor
 fn long_lines(letter: Str, count: Int, width: Int = 1500) -> List<Text> {
   List.filled_by(count, at => "{at} " + letter.repeat(width))
 }
-
-fn as_text(entries: [Text]) -> Text { entries.map(entry => "{entry}\n").join("") }
 
 // Makes the change to a file of ten long lines, and returns the lines that it then has.
 fn change_file(change: FileChange) -> List<Text> {
@@ -1823,10 +1793,10 @@ test "if the disk can't flush the audit log, sync stores nothing" with scenarios
   with_log(() => {
     write_file("audit.log", "")
     overwrite("audit.log", lines(0, 5))
-    (since, earlier) = (checkpoint(), log_files())
+    (since, earlier) = (checkpoint(), files_in("log"))
     set_disk_fault(:error_after(1))  // The first flush is of the log's folder.
     outcome = run_command("sync -d log audit.log")
     expect outcome.exit_code == 2 and outcome.stderr.contains(`"audit.log"`)
-    expect log_files() == earlier and since.outgoing_calls("MAIL").is_empty()
+    expect files_in("log") == earlier and since.outgoing_calls("MAIL").is_empty()
   })
 }

@@ -1,6 +1,4 @@
-import verifier/samples { numbered_entries, root_of }
-
-fn root_at(count: Int) -> Root { root_of(numbered_entries(count)) }
+import verifier/samples { root_at, root_of }
 
 test "the empty log's root is due to nobody, and any other to everybody" {
   ledger = Ledger { latest: Map() }

@@ -1,18 +1,13 @@
 import system { FakeDisk }
-import storage/reading
+import storage/sample_log { nine_entry_log }
 import storage/store { HeldStore }
-import verifier/samples { numbered_entries, root_of }
+import verifier/samples { root_at, root_of }
 
 with Fs, Disk, FileInfo, FileControl = FakeDisk.new()
 
-fn root_at(count: Int) -> Root { root_of(numbered_entries(count)) }
-
 // A log of nine entries, of which nothing has been mailed.
 fn new_log() -> (HeldStore, Ledger) {
-  folder.create("log", [ledger.new_file()] + store.new_files())
-  io.save("entries", numbered_entries(9).join("\n"))
-  var input = reading.open_fixed("entries")
-  log = HeldStore.open(folder.open_to_edit("log")).append(edit input, :kept)
+  log = nine_entry_log(other_files: [ledger.new_file()])
   mailed = Ledger.load(log.turn)
   (log, mailed)
 }

@@ -1,16 +1,12 @@
 import system { FakeDisk }
 import verifier/samples { numbered_entries }
-import ./store { HeldStore }
+import ./sample_log { nine_entry_log }
 
 with Fs, Disk, FileInfo, FileControl = FakeDisk.new()
 
 // Compares these lines with a log of nine entries, whose leaves the disk fails to read.
 fn compare_on_bad_disk(lines: [Text]) {
-  folder.create("log", store.new_files())
-  io.save("entries", numbered_entries(9).join("\n"))
-  var entries = reading.open_fixed("entries")
-  log = HeldStore.open(folder.open_to_edit("log")).append(edit entries, :kept)
-
+  log = nine_entry_log()
   io.save("audit.log", "skipped\n" + lines.join("\n"))
   var input = reading.open_unwatched("audit.log")
   _ = input.next_line()  // This buffers the rest, so that the next read is of the range.

@@ -1,4 +1,4 @@
-import ./samples { consistency_of, inclusion_of, numbered_entries, root_of }
+import ./samples { consistency_of, inclusion_of, numbered_entries, root_at, root_of }
 
 fn announce(entries: [Text], old_counts: [Int]) -> Text {
   Announcement {
@@ -6,8 +6,6 @@ fn announce(entries: [Text], old_counts: [Int]) -> Text {
     proofs: old_counts.map(count => consistency_of(entries, count)),
   }.to_text()
 }
-
-fn root_at(count: Int) -> Root { root_of(numbered_entries(count)) }
 
 test "an announcement reads back, and its lines are short" (
   root: Root,

@@ -23,6 +23,9 @@ pub fn root_of(entries: [Text]) -> Root {
   Root { count: entries.size, hash: bag(entries.size, tops) }
 }
 
+// The root of the first `count` numbered entries.
+pub fn root_at(count: Int) -> Root { root_of(numbered_entries(count)) }
+
 fn subtrees_of(entries: [Text], from: Int, to: Int) -> List<Subtree> {
   cover(from, to)
     .map(span => Subtree { height: span.height, hash: top_of(entries[span.first..span.end()]) })

@@ -1,0 +1,14 @@
+// A log for tests that call the layers directly, on a fake disk.
+import io
+import verifier/samples { numbered_entries }
+import ./folder
+import ./reading
+import ./store { HeldStore }
+
+// Makes a log of nine numbered entries in the folder log, which also gets these other files.
+pub fn nine_entry_log(other_files: [(Text, Text)] = []) -> HeldStore {
+  folder.create("log", other_files + store.new_files())
+  io.save("entries", numbered_entries(9).join("\n"))
+  var input = reading.open_fixed("entries")
+  HeldStore.open(folder.open_to_edit("log")).append(edit input, :kept)
+}
