@@ -1,56 +1,26 @@
-// These tests run the real main on a simulated machine.
-import server/scenarios {
-  Behavior, PeerResponse, set_peer_behavior, start_command, Checkpoint, checkpoint,
-  mail_relay_address, set_peer, read_file, CommandResult, check_all_or_nothing, check_concurrent,
-  read_file_bytes, remove_file, set_disk_fault, run_command, write_file, main_host, power_loss,
-}
+// The tests in scenes/ run the real main on a simulated machine. Only this file can name it.
 import file_details
+import io
 import sim
+import system
 import tasks
-import range/hashing { leaf_hash }
 import range/layout { node_count }
+import server/scenarios {
+  Behavior, CommandResult, check_all_or_nothing, check_concurrent, checkpoint, mail_relay_address,
+  main_host, power_loss, read_file, read_file_bytes, remove_file, run_command, set_disk_fault,
+  set_peer, set_peer_behavior, start_command, write_file,
+}
 import verifier/messages { Inclusion }
 import verifier/samples { consistency_of, inclusion_of, numbered_entries, root_at, root_of }
+import ./scenes/helpers {
+  RelayState, as_text, counts_kept, expect_witnessed, failed, files_in, flip_node, forge_leaf, grow,
+  grow_past_mail, inbox, init, is_damage, lines, listing, matching, not_beginning_with, overwrite,
+  payroll, payroll_at_3, payroll_at_5, printed, rename, set_witnesses, stored_count, stored_nodes,
+  with_log, write_config, write_files, write_head, write_ledger,
+}
 
-fn with_tool(scene: fn()) {
+pub fn with_tool(scene: fn()) {
   scenarios.run(main, autostart: false, settings: ["SMTP={mail_relay_address("smtp")}"], scene)
-}
-
-const init =
-  "init -d log --from log@example.com --witness ann@example.com --witness bob@example.com"
-
-// Runs the scene on a machine that has an empty log.
-fn with_log(scene: fn()) {
-  with_tool(() => {
-    expect run_command(init) == CommandResult {}
-    scene()
-  })
-}
-
-fn as_text(entries: [Text]) -> Text { entries.map(entry => "{entry}\n").join("") }
-
-// The lines of the entries that take a log from one count to another.
-fn lines(from: Int, to: Int) -> Text { as_text(numbered_entries(to)[from..]) }
-
-fn grow(from: Int, to: Int) {
-  expect run_command("append -d log", input: lines(from, to)) == printed(root_at(to))
-}
-
-fn stored_nodes() -> List<u8> {
-  read_file_bytes("log/range.mmr") else panic("the log has its nodes")
-}
-
-// Damages a node, or mends one that this has damaged.
-fn flip_node(position: Int) {
-  var nodes = stored_nodes()
-  nodes[position * 32] ^= 1
-  write_file("log/range.mmr", nodes)
-}
-
-fn printed(root: Root) -> CommandResult { CommandResult { stdout: "{root}\n" } }
-
-fn failed(exit_code: Int, message: Str) -> CommandResult {
-  CommandResult { exit_code, stderr: "root-witness: {message}\n" }
 }
 
 test "verify prints the root to keep, or says why not" with scenarios {
@@ -250,22 +220,6 @@ test "a lost record of mail isn't taken to mean that none was sent" with scenari
   })
 }
 
-// The bodies of the mails that a witness has been sent.
-fn inbox(since: Checkpoint, witness: Str) -> List<Text> {
-  since.outgoing_calls("MAIL {witness}@example.com").map(call => call.body)
-}
-
-// Does as a witness would: checks each mail against the last root, and returns the counts it kept.
-fn counts_kept(since: Checkpoint, witness: Str) -> List<Int> {
-  var held = root_at(0), counts = List<Int>()
-  for body in inbox(since, witness) {
-    held = messages.check_announcement(body, held)
-    counts.push(held.count)
-  }
-
-  counts
-}
-
 test "each witness is mailed each new root once, with a proof from the last" with scenarios {
   with_log(() => {
     since = checkpoint()
@@ -308,20 +262,6 @@ test "nothing is stored unless there's one real relay" with scenarios {
   })
 }
 
-// Fails unless both witnesses can follow all of their mail to this count, and no mail to anyone was
-// for fewer entries than the one before it.
-fn expect_witnessed(since: Checkpoint, count: Int) {
-  for witness in ["ann", "bob"] { expect counts_kept(since, witness).last() == count }
-  all_mail = since.outgoing_calls("MAIL").map(call => Announcement.parse(call.body))
-  expect all_mail.map(announcement => announcement.root.count).is_sorted()
-}
-
-fn stored_count() -> Int {
-  root = Root.read(run_command("root -d log").stdout.trim()) else panic("root prints a root")
-  expect root == root_at(root.count)
-  root.count
-}
-
 test "whatever fails, nothing that was reported is lost, and witnesses can follow" with scenarios {
   set_time_limit(120s)
   with_log(() => {
@@ -339,15 +279,6 @@ test "whatever fails, nothing that was reported is lost, and witnesses can follo
       expect run_command("prove-entry -d log {number}").exit_code == 0
     }
   })
-}
-
-table RelayState | response: PeerResponse {
-  working        | :ok
-  down           | :down
-  hanging        | :stall
-  disconnecting  | :drop
-  deferring      | :status(451)
-  refusing       | :status(550)
 }
 
 test "witnesses can follow through any run of relay failures" (states: [RelayState; 4])
@@ -406,23 +337,6 @@ test "runs at the same time mail their roots in order" with scenarios {
     for witness in ["ann", "bob"] { expect counts_kept(since, witness) == [1, 2, 3] }
   })
 }
-
-// These three write a log's files by hand. They share no code with the program, and lay the JSON
-// out differently, so a test can tell whether a file has been saved since.
-fn write_head(root: Str) { write_file("log/head.json", "\{\"root\": \"{root}\"}") }
-
-fn write_ledger(latest: [(Str, Str)]) {
-  fields = latest.map(((address, root)) => "\"{address}\": [\"{root}\"]").join(", ")
-  write_file("log/mailed.json", "\{\"latest\": \{{fields}}}")
-}
-
-fn write_config(witnesses: [Text]) {
-  listed = witnesses.map(address => "\"{address}\"").join(", ")
-  start = `{"name": "Log", "sender": "log@example.com", "witnesses": `
-  write_file("log/witnesses.json", "{start}[{listed}]}")
-}
-
-fn set_witnesses(names: [Str]) { write_config(names.map(name => "{name}@example.com")) }
 
 test "witnesses can join, leave, come back and be listed twice" with scenarios {
   with_log(() => {
@@ -615,17 +529,6 @@ test "whichever node is damaged, just those whose proofs verify are mailed" (
   })
 }
 
-// An audit log, with two of its roots. Its last line is half written.
-const payroll =
-  "ann signed in\nann paid bob\n\nbob signed in\nbob paid cy\ncy signed in\ncy paid ann\ncy sig"
-
-const payroll_at_3 = "3:f37e9a795694da98ba2abec952c6018fbbf2b0354e4cc941ca4a8b3b16b03955"
-const payroll_at_5 = "5:2ee93109a58cba0ed1314857e6d6074e06cdfeb951e4e46f182b445f77b584ed"
-
-fn not_beginning_with(root: Root) -> CommandResult {
-  failed(1, "the file doesn't begin with the entries of the root {root}")
-}
-
 test "verify-log goes by the first lines of a copy, and needs no folder or relay" with scenarios {
   with_tool(() => {
     write_file("copy.log", payroll)
@@ -657,10 +560,6 @@ test "verify-log rejects a copy with a changed or missing line" with scenarios {
     forged = Root { ..root_at(5), count: 0 }
     expect run_command("verify-log --root {forged}") == not_beginning_with(forged)
   })
-}
-
-fn matching(count: Int, waiting: Int) -> CommandResult {
-  CommandResult { stdout: "matches {root_at(count)}, {waiting} waiting\n" }
 }
 
 test "check counts the waiting lines, or names the first entry at fault" with scenarios {
@@ -756,12 +655,6 @@ test "check doesn't wait for a run that has its turn, or count that run's lines"
   })
 }
 
-fn is_damage(outcome: CommandResult) -> Bool {
-  outcome.exit_code == 1
-    and outcome.stdout.is_empty()
-    and outcome.stderr.starts_with("root-witness: range.mmr is damaged: ")
-}
-
 test "check reports any damaged node, wherever it starts, and blames no line" with scenarios {
   with_log(() => {
     grow(0, 11)
@@ -793,13 +686,6 @@ test "to check, a short or missing range is damage, but a missing log isn't" wit
     expect run_command("check -d lost", input: lines(0, 3))
       == failed(2, `"lost/head.json": no such file or folder`)
   })
-}
-
-// Makes a stored leaf that of another line, as someone would who wants to hide an edit.
-fn forge_leaf(number: Int, line: Str) {
-  var nodes = stored_nodes()
-  for at, byte in leaf_hash(line).bytes { nodes[node_count(number - 1) * 32 + at] = byte }
-  write_file("log/range.mmr", nodes)
 }
 
 test "check isn't fooled by a leaf that was changed to suit a changed line" with scenarios {
@@ -978,14 +864,6 @@ test "repair rebuilds a lost range with no list of witnesses, but not from a cha
   })
 }
 
-// Grows a log to `count` entries, and leaves the witnesses with the root for `mailed`.
-fn grow_past_mail(mailed: Int, count: Int) {
-  grow(0, mailed)
-  set_peer("smtp", :down, optional: true)
-  expect run_command("append -d log", input: lines(mailed, count)).stdout == "{root_at(count)}\n"
-  set_peer("smtp", :ok)
-}
-
 type Damage = flipped(u16) | cut_short(u16) | lengthened | lost
 
 test "whatever the damage, repair puts every file back as it was" (sizes: [u8; 3], damage: Damage)
@@ -1071,10 +949,6 @@ test "repair and another command at once act as if one ran after the other" with
       each((repair, "{other} -d log audit.log"), ("{other} -d log audit.log", repair))
     check_concurrent(first, second, reads: ["check -d log audit.log"])
   })
-}
-
-fn listing(names: [Str]) -> CommandResult {
-  CommandResult { stdout: names.map(name => "{name}@example.com\n").join("") }
 }
 
 fn add_witness(name: Str) -> CommandResult {
@@ -1443,20 +1317,6 @@ test "however the folder is spelled, every command means the same by it" with sc
   })
 }
 
-fn rename(from: Str, to: Str) {
-  main_host().run_function(() => io.rename(system.any_path(from), system.any_path(to)))
-}
-
-// The names and contents of the files in a folder, even the hidden ones.
-fn files_in(dir: Str) -> List<(Text, List<u8>)> {
-  main_host().edit_disk(disk => {
-    disk.files
-      .filter_map((path, bytes) => (try path.strip_prefix("{dir}/"), copy bytes))
-      .map(((name, bytes)) => (Text(name), copy bytes))
-      .sorted()
-  })
-}
-
 test "an append whose log is put aside finishes there, and leaves the new one" with scenarios {
   with_log(() => {
     since = checkpoint()
@@ -1480,10 +1340,6 @@ test "an append whose log is put aside finishes there, and leaves the new one" w
 fn make_link(target: Str, at: Str) {
   main_host()
     .run_function(() => file_details.make_symlink(system.any_path(target), system.any_path(at)))
-}
-
-fn write_files(dir: Str, files: [(Text, List<u8>)]) {
-  for (name, contents) in files { write_file("{dir}/{name}", contents) }
 }
 
 // How the name of a log's folder comes to lead to another log.
@@ -1627,15 +1483,6 @@ test "a file of the log may be a link to one in its folder" with scenarios {
 
     // Saving would replace the link, so it's refused.
     expect run_command("add-witness -d {dir} cy@example.com").exit_code == 2
-  })
-}
-
-// Writes over a file in place, as a shell's > does.
-fn overwrite(path: Str, contents: Str) {
-  main_host().run_function(() => {
-    file = io.open_to_write(system.any_path(path), durable: false)
-    file.write_at(0, contents)
-    file.resize(contents.size)
   })
 }
 
