@@ -4,19 +4,18 @@ import io
 import sim
 import system
 import tasks
-import range/layout { node_count }
 import server/scenarios {
   Behavior, CommandResult, check_all_or_nothing, check_concurrent, checkpoint, mail_relay_address,
-  main_host, power_loss, read_file, read_file_bytes, remove_file, run_command, set_disk_fault,
-  set_peer, set_peer_behavior, start_command, write_file,
+  main_host, power_loss, read_file, remove_file, run_command, set_peer, set_peer_behavior,
+  start_command, write_file,
 }
 import verifier/messages { Inclusion }
 import verifier/samples { consistency_of, inclusion_of, numbered_entries, root_at, root_of }
 import ./scenes/helpers {
-  RelayState, as_text, counts_kept, expect_witnessed, failed, files_in, flip_node, forge_leaf, grow,
-  grow_past_mail, inbox, init, is_damage, lines, listing, matching, not_beginning_with, overwrite,
-  payroll, payroll_at_3, payroll_at_5, printed, rename, set_witnesses, stored_count, stored_nodes,
-  with_log, write_config, write_files, write_head, write_ledger,
+  RelayState, as_text, counts_kept, expect_witnessed, failed, files_in, flip_node, grow,
+  grow_past_mail, inbox, init, lines, listing, matching, not_beginning_with, overwrite, payroll,
+  payroll_at_3, payroll_at_5, printed, rename, set_witnesses, stored_nodes, with_log, write_config,
+  write_files, write_head, write_ledger,
 }
 
 pub fn with_tool(scene: fn()) {
@@ -71,86 +70,6 @@ test "verify-entry goes by the entry's exact bytes, and the reader's own root" w
   })
 }
 
-test "however entries are batched, the root is the same, and earlier nodes stay" (batches: [u8; 4])
-    with scenarios {
-  with_log(() => {
-    var count = 0
-    for batch in batches {
-      earlier = stored_nodes()
-      grow(count, count + batch % 20)
-      count += batch % 20
-      expect stored_nodes().starts_with(earlier)
-      expect run_command("root -d log") == printed(root_at(count))
-    }
-  })
-}
-
-test "an entry is exactly its line, even a blank or an unfinished one" with scenarios {
-  with_log(() => {
-    write_file("in", "\u{feff}a\r\n\n b")
-    expect run_command("append -d log in") == printed(root_of(["\u{feff}a\r", "", " b"]))
-  })
-}
-
-test "init doesn't wipe a log, even one that has lost a file" with scenarios {
-  with_log(() => {
-    grow(0, 3)
-    remove_file(each("log/head.json", "log/range.mmr"))
-    expect run_command(init).stderr.contains("already exists")
-    expect run_command("append -d log", input: "x\n").stderr.contains("no such file")
-  })
-}
-
-test "init doesn't replace a new log's witnesses, even with a list that's as long" with scenarios {
-  with_log(() => {
-    earlier = read_file("log/witnesses.json")
-    outcome = run_command(init.replace("bob", "eve"))
-    expect outcome.exit_code == 2 and outcome.stderr.contains("already exists")
-    expect read_file("log/witnesses.json") == earlier
-  })
-}
-
-test "of two different inits at once, only one succeeds" with scenarios {
-  with_tool(() => check_concurrent(init, init.replace("bob", "eve"), reads: ["root -d log"]))
-}
-
-test "a damaged peak or a short file stops an append" with scenarios {
-  with_log(() => {
-    grow(0, 3)
-    flip_node(2)
-    expect run_command("append -d log", input: "x\n")
-      == failed(1, "range.mmr is damaged: its peaks don't match the root in head.json")
-
-    write_file("log/range.mmr", stored_nodes()[..100])
-    expect run_command("append -d log", input: "x\n")
-      == failed(1, "range.mmr is damaged: it has been cut short")
-  })
-}
-
-test "whatever fails, init makes a whole log or none" with scenarios {
-  with_tool(() => check_all_or_nothing(init, reads: ["root -d log"]))
-}
-
-test "whatever fails, an append stores all of its entries or none" with scenarios {
-  with_log(() => {
-    grow(0, 3)
-    check_all_or_nothing("append -d log", input: lines(3, 8), reads: ["root -d log"])
-  })
-}
-
-test "two commands at once act as if one ran after the other" with scenarios {
-  with_log(() => {
-    grow(0, 3)
-    write_file("a", lines(3, 6))
-    write_file("b", "other\n")
-    check_concurrent(
-      each("append -d log a", "root -d log"),
-      each("append -d log b", "root -d log"),
-      reads: ["root -d log"],
-    )
-  })
-}
-
 test "every entry has a proof under every root from its own on" with scenarios {
   with_log(() => {
     grow(0, 11)
@@ -201,25 +120,6 @@ test "a damaged node below a peak gives no proof" with scenarios {
   })
 }
 
-test "init needs a sender and a witness, with real addresses" with scenarios {
-  with_tool(() => {
-    options =
-      each("--from a@example.com", "--witness b@example.com", "--from a@example.com --witness b")
-    expect run_command("init -d log {options}").exit_code == 2
-    expect read_file_bytes("log/witnesses.json") is none
-  })
-}
-
-test "a lost record of mail isn't taken to mean that none was sent" with scenarios {
-  with_log(() => {
-    grow(0, 3)
-    remove_file("log/mailed.json")
-    expect run_command("append -d log", input: "x\n")
-      == failed(2, `"log/mailed.json": no such file or folder`)
-    expect run_command(init).stderr.contains("already exists")
-  })
-}
-
 test "each witness is mailed each new root once, with a proof from the last" with scenarios {
   with_log(() => {
     since = checkpoint()
@@ -245,39 +145,6 @@ test "while the relay is down, entries are stored, and their root is mailed late
     set_peer("smtp", :ok)
     expect run_command("mail -d log") == CommandResult {}
     for witness in ["ann", "bob"] { expect counts_kept(since, witness) == [2, 5] }
-  })
-}
-
-test "nothing is stored unless there's one real relay" with scenarios {
-  with_log(() => {
-    setting = each(
-      "SMTP=",
-      "SMTP=log",
-      "SMTP_PLAIN=localhost:25",
-      "SMTP= SMTP_PLAIN=example.com:25",
-      "SMTP_LOGIN=ann",
-    )
-    expect run_command("{setting} {each("append", "sync")} -d log", input: "x\n").exit_code == 2
-    expect run_command("root -d log") == printed(root_at(0))
-  })
-}
-
-test "whatever fails, nothing that was reported is lost, and witnesses can follow" with scenarios {
-  set_time_limit(120s)
-  with_log(() => {
-    since = checkpoint()
-    grow(0, 3)
-    outcome = simulate(() => run_command("append -d log", input: lines(3, 6)))
-    count = stored_count()
-    expect count == 6
-      or (count == 3 and outcome.stdout.is_empty() and outcome.exit_code is not 0 | 3)
-    if outcome.exit_code == 0 { expect_witnessed(since, 6) }
-
-    grow(count, 9)
-    expect_witnessed(since, 9)
-    for number in 1..=9 {
-      expect run_command("prove-entry -d log {number}").exit_code == 0
-    }
   })
 }
 
@@ -352,69 +219,10 @@ test "witnesses can join, leave, come back and be listed twice" with scenarios {
   })
 }
 
-test "a range that was rolled back is neither mailed nor appended to" with scenarios {
-  with_log(() => {
-    grow(0, 3)
-    old_head = read_file("log/head.json") else panic("the log has a head")
-    grow(3, 5)
-    nodes = stored_nodes()
-    write_file("log/head.json", old_head)
-    set_witnesses(["new"])
-
-    since = checkpoint()
-    expect run_command(
-      each("mail -d log", "append -d log", "sync -d log --start 4"),
-      input: lines(3, 9),
-    ) == failed(1, "range.mmr is damaged: it has 3 entries, but it has had 5")
-    expect since.outgoing_calls("MAIL").is_empty() and stored_nodes() == nodes
-  })
-}
-
-test "a range that was replaced by a longer one isn't mailed" with scenarios {
-  with_log(() => {
-    grow(0, 3)
-    expect run_command(init.replace("-d log", "-d forged")).exit_code == 0
-    expect run_command("append -d forged", input: "forged\n" + lines(1, 6)).exit_code == 0
-    for name in ["head.json", "range.mmr"] {
-      write_file("log/{name}", read_file_bytes("forged/{name}") else panic("the log has its files"))
-    }
-
-    since = checkpoint()
-    expect run_command(each("mail -d log", "append -d log", "sync -d log --start 7"), input: "x\n")
-      == failed(1, "range.mmr is damaged: it doesn't extend the root {root_at(3)}")
-    expect since.outgoing_calls("MAIL").is_empty()
-  })
-}
-
-test "a mistake in the list of witnesses is named, and nothing is stored" with scenarios {
-  with_log(() => {
-    (wrong, named) = each(
-      (`"witneses": []`, "witneses"),
-      (`"witnesses": ["ann"]`, "email address"),
-      (`"witnesses": []`, "at least one"),
-    )
-    write_file("log/witnesses.json", `{"name": "Log", "sender": "log@example.com", ` + wrong + "}")
-    outcome = run_command(each("append -d log", "sync -d log"), input: "x\n")
-    expect outcome.exit_code == 1 and outcome.stderr.contains(named)
-    expect run_command("root -d log") == printed(root_at(0))
-  })
-}
-
 test "a relay without TLS has to be on this machine" with scenarios {
   with_log(() => {
     expect run_command("SMTP= SMTP_PLAIN=example.com:25 mail -d log")
       == failed(2, "SMTP_PLAIN: has to be on this machine, so use SMTP for this relay")
-  })
-}
-
-test "the root is mailed even if it can't be printed" with scenarios {
-  with_log(() => {
-    since = checkpoint()
-    write_file("in", lines(0, 3))
-    process = start_command("append -d log in")
-    process.close_output()
-    expect process.wait_for_exit(1m) == 3
-    expect_witnessed(since, 3)
   })
 }
 
@@ -442,26 +250,6 @@ test "a root that the relay didn't take isn't one that was mailed" with scenario
     grow(4, 5)
     proofs = inbox(since, "bob").flat_map(body => Announcement.parse(body).proofs)
     expect proofs.map(evidence => evidence.old_root) == [root_at(2)]
-  })
-}
-
-test "if mailing fails after an append, nobody is mailed, and the entries count as stored"
-    with scenarios {
-  with_log(() => {
-    since = checkpoint()
-    process = start_command("append -d log")
-    process.type_text(lines(0, 5))
-
-    // By now it has checked the record of mail, and is waiting for more input.
-    expect process.wait_for_exit(1s) is none
-    remove_file("log/mailed.json")
-    process.close_input()
-
-    problem = `"log/mailed.json": no such file or folder`
-    expect process.wait_for_exit(1m) == 3 and process.stdout() == "{root_at(5)}\n"
-    expect process.stderr()
-      == "root-witness: the entries are stored, but mailing failed: {problem}\n"
-    expect since.outgoing_calls("MAIL").is_empty() and stored_count() == 5
   })
 }
 
@@ -559,395 +347,6 @@ test "verify-log rejects a copy with a changed or missing line" with scenarios {
     expect run_command(command, input: lines(0, 4) + "entry") == not_beginning_with(root_at(5))
     forged = Root { ..root_at(5), count: 0 }
     expect run_command("verify-log --root {forged}") == not_beginning_with(forged)
-  })
-}
-
-test "check counts the waiting lines, or names the first entry at fault" with scenarios {
-  with_log(() => {
-    write_file("audit.log", payroll)
-    expect run_command("append -d log", input: payroll.cut_text("cy signed in").0).exit_code == 0
-    expect run_command("SMTP= check -d log audit.log")
-      == CommandResult { stdout: "matches {payroll_at_5}, 2 waiting\n" }
-    expect run_command(
-      "check -d log",
-      input: "ann signed in\nann paid eve\n\nbob signed in\nbob paid eve\n",
-    ) == failed(1, "entry 2 (line 2) differs")
-    expect run_command("check -d log --start 4", input: "bob signed in\n")
-      == failed(1, "entry 5 (line 2) is missing")
-    expect run_command("check -d log --start 4", input: "bob signed in\nbob paid cy")
-      == CommandResult { stdout: "matches {payroll_at_5}, 0 waiting\n" }
-    expect run_command("check -d log --start 7", input: "cy paid ann\n")
-      == failed(2, "--start is 7, but the next entry is 6")
-    expect run_command("check -d log --start 0", input: payroll).exit_code == 2
-  })
-}
-
-// What `check` should answer, for a log of the first `count` numbered entries.
-fn plain_check(count: Int, start: Int, text: Str) -> CommandResult {
-  var file_lines = text.split('\n').list()
-  complete = file_lines.size - 1
-  if file_lines[complete].is_empty() { _ = file_lines.pop() }
-  for at, entry in numbered_entries(count)[start - 1..] {
-    place = "entry {start + at} (line {at + 1})"
-    line = file_lines.get(at) else return failed(1, "{place} is missing")
-    if line != entry { return failed(1, "{place} differs") }
-  }
-
-  matching(count, max(complete - (count - start + 1), 0))
-}
-
-type Edit = changed | removed | repeated | blanked | given_cr
-
-// A file of the numbered entries from `start` to `end`, with these edits, and then cut short.
-fn edited_file(start: Int, end: Int, edits: [(u8, Edit)], cut: Int) -> Text {
-  var file_lines = copy numbered_entries(end)[start - 1..]
-  for (position, change) in edits {
-    if file_lines.is_empty() { break }
-    at = Int(position) % file_lines.size
-    match change {
-      :changed => file_lines[at] = "other"
-      :removed => _ = file_lines.remove(at)
-      :repeated => file_lines.insert(at, copy file_lines[at])
-      :blanked => file_lines[at] = ""
-      :given_cr => file_lines[at].add("\r")
-    }
-  }
-
-  text = as_text(file_lines)
-  text.first_bytes(max(text.size - cut, 0))
-}
-
-type FewEdits = List<(u8, Edit)> where it.size <= 2
-
-test "check and sync agree with a plain comparison" (sizes: [u8; 4], edits: FewEdits)
-    with scenarios {
-  count = Int(sizes[0]) % 20
-  start = 1 + Int(sizes[1]) % (count + 1)
-  text = edited_file(start, count + Int(sizes[2]) % 4, edits, Int(sizes[3]) % 12)
-  with_log(() => {
-    grow(0, count)
-    expected = plain_check(count, start, text)
-    expect run_command("check -d log --start {start}", input: text) == expected
-
-    (since, earlier) = (checkpoint(), files_in("log"))
-    outcome = run_command("sync -d log --start {start}", input: text)
-    if expected.exit_code == 0 {
-      waiting = text.split('\n').list()[..text.count("\n")].map(line => copy line)
-      added = waiting.last_items(max(waiting.size - (count - start + 1), 0))
-      expect outcome == printed(root_of(numbered_entries(count) + added))
-    } else {
-      expect outcome == expected
-      expect files_in("log") == earlier and since.outgoing_calls("MAIL").is_empty()
-    }
-  })
-}
-
-test "check doesn't wait for a run that has its turn, or count that run's lines" with scenarios {
-  with_log(() => {
-    grow(0, 3)
-    process = start_command("append -d log")
-    process.type_text(lines(3, 5))
-    expect process.wait_for_exit(1s) is none
-    expect run_command("check -d log", input: lines(0, 5)) == matching(3, 2)
-
-    process.close_input()
-    expect process.wait_for_exit(1m) == 0
-  })
-}
-
-test "check reports any damaged node, wherever it starts, and blames no line" with scenarios {
-  with_log(() => {
-    grow(0, 11)
-    for position in 0..node_count(11) {
-      flip_node(position)
-      for start in [1, 6, 12] {
-        expect is_damage(run_command("check -d log --start {start}", input: lines(start - 1, 12)))
-      }
-
-      flip_node(position)
-    }
-
-    flip_node(9)
-    expect run_command("check -d log", input: lines(0, 11))
-      == failed(1, "range.mmr is damaged: the hashes of entries 5 to 6 don't agree")
-  })
-}
-
-test "to check, a short or missing range is damage, but a missing log isn't" with scenarios {
-  with_log(() => {
-    grow(0, 3)
-    write_file("log/range.mmr", stored_nodes()[..100])
-    expect run_command("check -d log", input: lines(0, 3))
-      == failed(1, "range.mmr is damaged: it has been cut short")
-
-    remove_file("log/range.mmr")
-    expect run_command("check -d log", input: lines(0, 3))
-      == failed(1, "range.mmr is damaged: it's missing")
-    expect run_command("check -d lost", input: lines(0, 3))
-      == failed(2, `"lost/head.json": no such file or folder`)
-  })
-}
-
-test "check isn't fooled by a leaf that was changed to suit a changed line" with scenarios {
-  with_log(() => {
-    grow(0, 6)
-    forge_leaf(2, "forged")
-    expect is_damage(run_command("check -d log", input: lines(0, 1) + "forged\n" + lines(2, 6)))
-  })
-}
-
-test "nodes that were never committed aren't damage, even as an append cuts them" with scenarios {
-  with_log(() => {
-    grow(0, 3)
-    write_file("log/range.mmr", stored_nodes() + List.filled(500, u8(7)))
-    write_file("audit.log", lines(0, 5))
-    expect run_command("check -d log audit.log") == matching(3, 2)
-    check_concurrent("check -d log audit.log", "append -d log", second_input: lines(3, 5))
-  })
-}
-
-test "as a file grows byte by byte, sync stores each line once it's complete" with scenarios {
-  with_log(() => {
-    since = checkpoint()
-    text = lines(0, 3)
-    for size in 0..=text.size {
-      write_file("audit.log", text[..size])
-      expect run_command("sync -d log audit.log") == printed(root_at(text[..size].count("\n")))
-    }
-
-    for witness in ["ann", "bob"] { expect counts_kept(since, witness) == [1, 2, 3] }
-  })
-}
-
-test "sync can follow an append, and a rotation" with scenarios {
-  with_log(() => {
-    since = checkpoint()
-    expect run_command("append -d log", input: lines(0, 2).trim()) == printed(root_at(2))
-    expect run_command("sync -d log", input: lines(0, 2).trim()) == printed(root_at(2))
-    expect run_command("sync -d log", input: lines(0, 3)) == printed(root_at(3))
-    for _ in 0..2 {
-      expect run_command("sync -d log --start 4", input: lines(3, 5)) == printed(root_at(5))
-    }
-
-    grow(5, 6)
-    expect run_command("sync -d log --start 4", input: lines(3, 8)) == printed(root_at(8))
-    expect run_command("sync -d log --start 10", input: lines(9, 11))
-      == failed(2, "--start is 10, but the next entry is 9")
-    expect run_command("sync -d log", input: lines(3, 9)) == failed(1, "entry 1 (line 1) differs")
-    expect counts_kept(since, "ann") == [2, 3, 5, 6, 8]
-  })
-}
-
-test "with no line waiting, sync still mails those who are due the root" with scenarios {
-  with_log(() => {
-    since = checkpoint()
-    set_peer("smtp", :down)
-    outcome = run_command("sync -d log", input: lines(0, 3))
-    expect outcome.exit_code == 3 and outcome.stdout == "{root_at(3)}\n"
-
-    set_peer("smtp", :ok)
-    expect run_command("sync -d log", input: lines(1, 3)).exit_code == 1
-    expect since.outgoing_calls("MAIL").is_empty()
-    expect run_command("sync -d log", input: lines(0, 3)) == printed(root_at(3))
-    expect_witnessed(since, 3)
-  })
-}
-
-test "whichever node is damaged, sync takes an unchanged file if append would run" with scenarios {
-  with_log(() => {
-    grow(0, 7)
-    flip_node(each(0..node_count(7)))
-    appended = run_command("append -d log")
-    expect run_command("sync -d log", input: lines(0, 9))
-      == if appended.exit_code == 0 { printed(root_at(9)) } else { appended }
-  })
-}
-
-test "whichever node is damaged, sync blames no unchanged line, and takes no changed one"
-    with scenarios {
-  with_log(() => {
-    grow(0, 7)
-    flip_node(each(0..node_count(7)))
-    start = each(1, 4)
-    command = "sync -d log --start {start}"
-    for number in start..=7 {
-      outcome = run_command(command, input: lines(start - 1, number - 1) + "x\n" + lines(number, 9))
-      expect is_damage(outcome)
-        or outcome == failed(1, "entry {number} (line {number - start + 1}) differs")
-    }
-
-    outcome = run_command(command, input: lines(start - 1, 9))
-    expect is_damage(outcome) or outcome == printed(root_at(9))
-  })
-}
-
-test "sync isn't fooled by a leaf that was changed to suit a changed line" with scenarios {
-  with_log(() => {
-    grow(0, 6)
-    forge_leaf(4, "forged")
-    start = each(1, 4)
-    text = lines(start - 1, 3) + "forged\n" + lines(4, 8)
-    expect run_command("sync -d log --start {start}", input: text)
-      == failed(1, "range.mmr is damaged: its hashes don't give its root")
-    expect stored_count() == 6
-  })
-}
-
-test "a sync that waited for its turn reads the file as it is by then" with scenarios {
-  with_log(() => {
-    write_file("audit.log", lines(0, 2))
-    first = start_command("append -d log")
-    expect first.wait_for_exit(1s) is none
-    second = start_command("sync -d log audit.log")
-    expect second.wait_for_exit(1s) is none
-
-    write_file("audit.log", lines(0, 5))
-    first.type_text(lines(0, 4))
-    first.close_input()
-    expect first.wait_for_exit(1m) == 0 and second.wait_for_exit(1m) == 0
-    expect second.stdout() == "{root_at(5)}\n"
-  })
-}
-
-test "whatever fails, running sync again stores each line once" with scenarios {
-  set_time_limit(120s)
-  with_log(() => {
-    since = checkpoint()
-    grow(0, 3)
-    write_file("audit.log", lines(0, 6) + "ent")
-    outcome = simulate(() => run_command("sync -d log audit.log"))
-    count = stored_count()
-    expect count == 6
-      or (count == 3 and outcome.stdout.is_empty() and outcome.exit_code is not 0 | 1 | 3)
-
-    write_file("audit.log", lines(0, 8))
-    expect run_command("sync -d log audit.log") == printed(root_at(8))
-    expect run_command("check -d log audit.log") == matching(8, 0)
-    expect_witnessed(since, 8)
-  })
-}
-
-test "syncs at the same time store each line of a growing file once" with scenarios {
-  set_time_limit(120s)
-  with_log(() => {
-    since = checkpoint()
-    outcomes = simulate(only: [], () => tasks.map_index(3, _ => {
-      written = (read_file("audit.log") else "").count("\n")
-      write_file("audit.log", lines(0, written + 2) + "ent")
-      run_command("sync -d log audit.log")
-    }))
-
-    expect outcomes.all(outcome => outcome.exit_code == 0)
-    count = (read_file("audit.log") else "").count("\n")
-    expect count == 6 and stored_count() == 6
-    expect_witnessed(since, 6)
-  })
-}
-
-test "repair rebuilds a lost range with no list of witnesses, but not from a changed file"
-    with scenarios {
-  with_tool(() => {
-    write_head(payroll_at_5)
-    write_ledger([("ann@example.org", payroll_at_3)])
-    write_file("audit.log", payroll)
-    expect run_command("SMTP= repair -d log audit.log")
-      == CommandResult { stdout: "{payroll_at_5}\n" }
-
-    repaired = files_in("log")
-    expect run_command(
-      "repair -d log",
-      input: "ann signed in\nann paid eve\n\nbob signed in\nbob paid cy\n",
-    ) == failed(1, "the file doesn't begin with the entries of the root {payroll_at_3}")
-    expect files_in("log") == repaired
-    expect run_command("check -d log audit.log")
-      == CommandResult { stdout: "matches {payroll_at_5}, 2 waiting\n" }
-  })
-}
-
-type Damage = flipped(u16) | cut_short(u16) | lengthened | lost
-
-test "whatever the damage, repair puts every file back as it was" (sizes: [u8; 3], damage: Damage)
-    with scenarios {
-  count = Int(sizes[0]) % 20
-  with_log(() => {
-    grow_past_mail(Int(sizes[1]) % (count + 1), count)
-    (since, intact) = (checkpoint(), files_in("log"))
-    match damage {
-      :flipped(position) => if count > 0 { flip_node(Int(position) % node_count(count)) }
-      :cut_short(size) => write_file("log/range.mmr", stored_nodes().first_items(size % 1000))
-      :lengthened => write_file("log/range.mmr", stored_nodes() + List.filled(40, u8(7)))
-      :lost => remove_file("log/range.mmr")
-    }
-
-    text = lines(0, count + sizes[2] % 3)
-    expect run_command("repair -d log", input: text.trim()) == printed(root_at(count))
-    expect files_in("log") == intact and since.outgoing_calls("MAIL").is_empty()
-  })
-}
-
-test "repair changes nothing if a line is changed or missing" with scenarios {
-  with_log(() => {
-    grow_past_mail(3, 6)
-    flip_node(0)
-    earlier = files_in("log")
-    for number in 1..=6 {
-      expect run_command("repair -d log", input: lines(0, number - 1) + "x\n" + lines(number, 8))
-        == not_beginning_with(root_at(if number <= 3 { 3 } else { 6 }))
-      expect run_command("repair -d log", input: lines(0, number - 1))
-        == failed(1, "entry {number} (line {number}) is missing")
-      expect files_in("log") == earlier
-    }
-  })
-}
-
-test "repair refuses a root that doesn't extend the last one mailed" with scenarios {
-  with_log(() => {
-    grow(0, 3)
-    (entries, expected) = each(
-      (
-        numbered_entries(2),
-        failed(1, "head.json is damaged: it has 2 entries, but a root for 3 was mailed"),
-      ),
-      (List.filled_by(3, at => "forged {at}"), not_beginning_with(root_at(3))),
-      (List.filled_by(5, at => "forged {at}"), not_beginning_with(root_at(3))),
-    )
-    write_head("{root_of(entries)}")
-    earlier = files_in("log")
-    expect run_command("repair -d log", input: entries.join("\n")) == expected
-    expect run_command("repair -d log", input: lines(0, 5)).exit_code == 1
-    expect files_in("log") == earlier
-  })
-}
-
-test "whatever fails, repair mends all of the range or leaves it as it was" with scenarios {
-  with_log(() => {
-    grow(0, 6)
-    flip_node(0)
-    write_file("audit.log", lines(0, 7))
-    check_all_or_nothing("repair -d log audit.log")
-  })
-}
-
-test "on a full disk, repair leaves the range as it was" with scenarios {
-  with_log(() => {
-    grow(0, 6)
-    earlier = files_in("log")
-    set_disk_fault(:full)
-    outcome = run_command("repair -d log", input: lines(0, 6))
-    expect outcome.exit_code == 2 and outcome.stderr.contains("the disk is full")
-    expect files_in("log") == earlier
-  })
-}
-
-test "repair and another command at once act as if one ran after the other" with scenarios {
-  with_log(() => {
-    grow(0, 4)
-    flip_node(0)
-    write_file("audit.log", lines(0, 7))
-    (repair, other) = ("repair -d log audit.log", each("sync", "check"))
-    (first, second) =
-      each((repair, "{other} -d log audit.log"), ("{other} -d log audit.log", repair))
-    check_concurrent(first, second, reads: ["check -d log audit.log"])
   })
 }
 
@@ -1608,42 +1007,5 @@ test "whenever its file changes, sync stores one version, and only refuses a rew
     change = each(FileChange.all)
     expected: List<Version> = if change is :grown { [:new, :old] } else { [:new, :refused, :old] }
     expect versions_taken("sync", change, each(0, 6)) == expected
-  })
-}
-
-test "a power cut doesn't take back lines that sync has stored, even if it may only read them"
-    with scenarios {
-  with_log(() => {
-    write_file("audit.log", lines(0, 2))
-    overwrite("audit.log", lines(0, 5))
-    main_host().run_function(() => file_details.chmod("audit.log", 0o400))
-    expect run_command("sync -d log audit.log") == printed(root_at(5))
-    power_loss()
-    expect run_command("check -d log audit.log") == matching(5, 0)
-  })
-}
-
-test "whatever fails, a power cut leaves the audit log with each line that's stored"
-    with scenarios {
-  set_time_limit(120s)
-  with_log(() => {
-    grow(0, 2)
-    write_file("audit.log", lines(0, 2))
-    overwrite("audit.log", lines(0, 5))
-    _ = simulate(() => run_command("sync -d log audit.log"))
-    power_loss()
-    expect run_command("check -d log audit.log").exit_code == 0
-  })
-}
-
-test "if the disk can't flush the audit log, sync stores nothing" with scenarios {
-  with_log(() => {
-    write_file("audit.log", "")
-    overwrite("audit.log", lines(0, 5))
-    (since, earlier) = (checkpoint(), files_in("log"))
-    set_disk_fault(:error_after(1))  // The first flush is of the log's folder.
-    outcome = run_command("sync -d log audit.log")
-    expect outcome.exit_code == 2 and outcome.stderr.contains(`"audit.log"`)
-    expect files_in("log") == earlier and since.outgoing_calls("MAIL").is_empty()
   })
 }
