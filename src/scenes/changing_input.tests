@@ -13,7 +13,14 @@ fn is_refused_as_changed(outcome: CommandResult) -> Bool {
 }
 
 // What another program does to a file.
-type FileChange = grown | lengthened | same_size | same_size_and_time | cut_short | replaced
+type FileChange =
+  | grown
+  | lengthened
+  | same_size
+  | same_size_and_time
+  | cut_short
+  | replaced
+  | replaced_by_grown
 
 // Lines that are long enough for a file of them to take several reads.
 fn long_lines(letter: Str, count: Int, width: Int = 1500) -> List<Text> {
@@ -23,14 +30,14 @@ fn long_lines(letter: Str, count: Int, width: Int = 1500) -> List<Text> {
 // Makes the change to a file of ten long lines, and returns the lines that it then has.
 fn change_file(change: FileChange) -> List<Text> {
   entries = match change {
-    :grown => long_lines("a", 12)
+    :grown | :replaced_by_grown => long_lines("a", 12)
     :lengthened => long_lines("b", 10, width: 1600)
     :same_size | :same_size_and_time | :replaced => long_lines("b", 10)
     :cut_short => long_lines("a", 1)
   }
 
   earlier = main_host().run_function(() => io.open("in").stat().modified)
-  if change is :replaced {
+  if change is :replaced | :replaced_by_grown {
     write_file("new", as_text(entries))
     rename("new", "in")
   } else {
@@ -113,7 +120,7 @@ test "whenever its file changes, append stores one version of it, or refuses" wi
     change = each(FileChange.all)
 
     // Another file that takes the name doesn't change the one that was opened.
-    expected: List<Version> = if change is :replaced {
+    expected: List<Version> = if change is :replaced | :replaced_by_grown {
       [:new, :old]
     } else {
       [:new, :refused, :old]
@@ -128,7 +135,12 @@ test "whenever its file changes, sync stores one version, and only refuses a rew
   set_time_limit(120s)
   with_log(() => {
     change = each(FileChange.all)
-    expected: List<Version> = if change is :grown { [:new, :old] } else { [:new, :refused, :old] }
+    expected: List<Version> = if change is :grown | :replaced_by_grown {
+      [:new, :old]
+    } else {
+      [:new, :refused, :old]
+    }
+
     expect versions_taken("sync", change, each(0, 6)) == expected
   })
 }

@@ -62,7 +62,8 @@ test "check counts the waiting lines, or names the first entry at fault" with sc
       == CommandResult { stdout: "matches {payroll_at_5}, 0 waiting\n" }
     expect run_command("check -d log --start 7", input: "cy paid ann\n")
       == failed(2, "--start is 7, but the next entry is 6")
-    expect run_command("check -d log --start 0", input: payroll).exit_code == 2
+    expect run_command("check -d log --start 0", input: payroll)
+      == failed(2, "--start must be 1 to 36028797018963968 (see --help)")
   })
 }
 

@@ -183,6 +183,17 @@ test "a file of the log may be a link to one in its folder" with scenarios {
   })
 }
 
+test "to check, a link to a lost range is damage, but a lost head isn't" with scenarios {
+  with_log(() => {
+    remove_file("log/range.mmr")
+    make_link(each("gone", "gone/range.mmr"), "log/range.mmr")
+    expect run_command("check -d log") == failed(1, "range.mmr is damaged: it's missing")
+
+    remove_file("log/head.json")
+    expect run_command("check -d log") == failed(2, `"log/head.json": no such file or folder`)
+  })
+}
+
 test "an append whose log is put aside finishes there, and leaves the new one" with scenarios {
   with_log(() => {
     since = checkpoint()

@@ -55,6 +55,42 @@ pub const payroll =
 pub const payroll_at_3 = "3:f37e9a795694da98ba2abec952c6018fbbf2b0354e4cc941ca4a8b3b16b03955"
 pub const payroll_at_5 = "5:2ee93109a58cba0ed1314857e6d6074e06cdfeb951e4e46f182b445f77b584ed"
 
+// Another audit log, with three of its roots, and two proofs as their exact text. Witnesses keep
+// these, and write their own verifiers for them, so they may never change.
+pub const visits =
+  "ann signed in\nann paid 5\nbob signed in\n\nbob paid 9000\nann signed out\ncy signed in\n"
+
+pub const visits_at_3 = "3:aab436b8a143e07ffeccc8abc056b9a11f993b7d47a7a6f255ed67002146ea23"
+pub const visits_at_6 = "6:0a54f5f23f0b1323ca15b746da84121cc0aa65bb6d604776e8d2e90930869ad8"
+pub const visits_at_7 = "7:9ff6b5ccc9bc808b6f0f1081ec9316674b378da42a631c1efb1de42529de0a56"
+
+pub const visits_from_3_to_7 = """
+  -----BEGIN ROOT-----
+  count 7
+  root 9ff6b5ccc9bc808b6f0f1081ec9316674b378da42a631c1efb1de42529de0a56
+
+  old-count 3
+  old-root aab436b8a143e07ffeccc8abc056b9a11f993b7d47a7a6f255ed67002146ea23
+  peak 1 46a1c738bcb68440e58d9beaa7923df3577d815329dfaa332ed3b727a9dd92ae
+  peak 0 9006189166d2c7f2fba0fe2a836333926c3251f5e36cfc8356ee972097096760
+  added 0 6e340b9cffb37a989ca544e6bb780a2c78901d3fb33738768511a30617afa01d
+  added 1 917eeafdc1fc32a7b01be5c27c33912bfd56440fe1d53551639c5c822126f636
+  added 0 7f6688651d506f051a9fcdacaf5d831885ea0e9abb6217c4a59c542b259a020d
+  -----END ROOT-----
+
+  """
+
+pub const visits_entry_5_of_6 = """
+  -----BEGIN INCLUSION PROOF-----
+  entry 5
+  count 6
+  root 0a54f5f23f0b1323ca15b746da84121cc0aa65bb6d604776e8d2e90930869ad8
+  before 2 7db4ca61381880651f9f92a0702cf8106dee95438345048d8ab0d29468f35c85
+  after 0 e680b9cc87d8fb61f183fe8ddb0faa256b20ddda3f69f803ac918ba17d2838c1
+  -----END INCLUSION PROOF-----
+
+  """
+
 // What a command answers.
 
 pub fn printed(root: Root) -> CommandResult { CommandResult { stdout: "{root}\n" } }

@@ -1,7 +1,20 @@
 // Tests of `prove-entry` and `prove-since`.
-import server/scenarios { run_command, write_file }
+import server/scenarios { CommandResult, run_command, write_file }
 import verifier/samples { root_at }
-import ./helpers { failed, flip_node, grow, printed, with_log }
+import ./helpers {
+  failed, flip_node, grow, printed, visits, visits_entry_5_of_6, visits_from_3_to_7, with_log,
+}
+
+test "proofs are printed as witnesses know them" with scenarios {
+  with_log(() => {
+    expect run_command("append -d log", input: visits).exit_code == 0
+    expect run_command("prove-entry -d log 5 --at 6")
+      == CommandResult { stdout: visits_entry_5_of_6 }
+    expect run_command("prove-since -d log 3") == CommandResult { stdout: visits_from_3_to_7 }
+    expect run_command("prove-entry -d log 8")
+      == failed(2, "there's no entry 8 under the root for 7")
+  })
+}
 
 test "every entry has a proof under every root from its own on" with scenarios {
   with_log(() => {
@@ -39,7 +52,8 @@ test "there's no proof of what the log doesn't have" with scenarios {
 
     expect run_command("prove-entry -d log 3 --at 2")
       == failed(2, "there's no entry 3 under the root for 2")
-    expect run_command("prove-entry -d log 0").exit_code == 2
+    expect run_command("prove-entry -d {each("log", "lost")} 0")
+      == failed(2, "NUMBER: must be at least 1 (see --help)")
   })
 }
 

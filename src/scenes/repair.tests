@@ -8,7 +8,8 @@ import verifier/samples { numbered_entries, root_at, root_of }
 import /src/main { with_tool }
 import ./helpers {
   failed, files_in, flip_node, grow, grow_past_mail, lines, not_beginning_with, payroll,
-  payroll_at_3, payroll_at_5, printed, stored_nodes, with_log, write_head, write_ledger,
+  payroll_at_3, payroll_at_5, printed, stored_nodes, visits, visits_at_3, visits_at_7, with_log,
+  write_config, write_head, write_ledger,
 }
 
 type Damage = flipped(u16) | cut_short(u16) | lengthened | lost
@@ -83,6 +84,21 @@ test "repair refuses a root that doesn't extend the last one mailed" with scenar
     expect run_command("repair -d log", input: entries.join("\n")) == expected
     expect run_command("repair -d log", input: lines(0, 5)).exit_code == 1
     expect files_in("log") == earlier
+  })
+}
+
+test "a head that was rolled back is refused until it's given the last root mailed" with scenarios {
+  with_tool(() => {
+    write_head(visits_at_3)
+    write_ledger([("ann@example.org", visits_at_7)])
+    write_config(["ann@example.org"])
+    write_file("audit.log", visits + "cy paid 12\n")
+    expect run_command("repair -d log audit.log")
+      == failed(1, "head.json is damaged: it has 3 entries, but a root for 7 was mailed")
+
+    write_head(visits_at_7)
+    expect run_command("repair -d log audit.log") == CommandResult { stdout: "{visits_at_7}\n" }
+    expect run_command("sync -d log audit.log").exit_code == 0
   })
 }
 

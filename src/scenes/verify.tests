@@ -4,7 +4,43 @@ import server/scenarios { CommandResult, run_command, write_file }
 import verifier/messages { Announcement, Inclusion }
 import verifier/samples { consistency_of, inclusion_of, numbered_entries, root_at, root_of }
 import /src/main { with_tool }
-import ./helpers { failed, lines, not_beginning_with, payroll, payroll_at_3, payroll_at_5, printed }
+import ./helpers {
+  failed, lines, not_beginning_with, payroll, payroll_at_3, payroll_at_5, printed, visits_at_3,
+  visits_at_6, visits_at_7, visits_entry_5_of_6, visits_from_3_to_7,
+}
+
+// The same proof as `visits_from_3_to_7`, from a log in which an early entry was changed.
+const rewritten_from_3_to_7 = """
+  -----BEGIN ROOT-----
+  count 7
+  root 945691201242791761df9f6f0e5cdd95665a6a425599351d19dc4783af20874c
+
+  old-count 3
+  old-root 2fc9a6a7413d7c66d62ff501965e762f50a5de48666401357326d275fa984d4f
+  peak 1 188123c5c8edfc916b03b175f5a555f4f15b06918bfe5a4227a5f2a47bbf1313
+  peak 0 9006189166d2c7f2fba0fe2a836333926c3251f5e36cfc8356ee972097096760
+  added 0 6e340b9cffb37a989ca544e6bb780a2c78901d3fb33738768511a30617afa01d
+  added 1 917eeafdc1fc32a7b01be5c27c33912bfd56440fe1d53551639c5c822126f636
+  added 0 7f6688651d506f051a9fcdacaf5d831885ea0e9abb6217c4a59c542b259a020d
+  -----END ROOT-----
+
+  """
+
+fn raw_mail(body: Str) -> Text {
+  "From: audit@example.com\nSubject: Payroll: root for 7 entries\n\n{body}".replace("\n", "\r\n")
+}
+
+test "verify reads a raw mail, and rejects one from a rewritten log" with scenarios {
+  with_tool(() => {
+    write_file("second.eml", raw_mail(visits_from_3_to_7))
+    command = "verify --previous {visits_at_3}"
+    expect run_command("{command} second.eml") == CommandResult { stdout: "{visits_at_7}\n" }
+
+    rival = "3:2fc9a6a7413d7c66d62ff501965e762f50a5de48666401357326d275fa984d4f"
+    expect run_command(command, input: raw_mail(rewritten_from_3_to_7))
+      == failed(1, "rejected: the log has {rival} in place of your {visits_at_3}")
+  })
+}
 
 test "verify prints the root to keep, or says why not" with scenarios {
   mail =
@@ -24,6 +60,14 @@ test "verify has to be told which root the witness holds" with scenarios {
     expect run_command("verify").exit_code == 2
     expect run_command("verify --previous ''").exit_code == 2
     expect run_command("verify --first --previous {root_at(3)}").exit_code == 2
+  })
+}
+
+test "verify-entry reads a proof that a witness has kept" with scenarios {
+  with_tool(() => {
+    write_file("proof.txt", visits_entry_5_of_6)
+    expect run_command("verify-entry proof.txt --root {visits_at_6}", input: "bob paid 9000\n")
+      == CommandResult { stdout: "entry 5 of {visits_at_6}\n" }
   })
 }
 
