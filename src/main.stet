@@ -106,7 +106,7 @@ claim never uses files except [
   folder.open_to_edit,
   io.Folder.lock,
   io.Folder.sync,
-  Input.confirm,
+  Input.secure,
   folder.create,
   HeldStore.append,
   store.rebuild,
@@ -206,7 +206,7 @@ fn sync(dir: Path, start: Start, file: Path?) -> u8 {
   var input = reading.open_growing(file)
   opened.turn.dir.confirm_in_place()
   comparison.compare(opened.store, start, edit input) catch Mismatch(e) {
-    input.confirm()  // The line at fault may be gone already.
+    input.secure()  // If the file has changed, that's reported instead: the line may be gone.
     fail e
   }
 

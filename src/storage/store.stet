@@ -335,9 +335,9 @@ pub fn HeldStore.append(take self, edit input: Input, unfinished: Unfinished) ->
       }
   }
 
-  // The input was confirmed after the last of them was read.
+  // The input was secured after the last of them was read.
   claim before Turn.save {
-    after read_line returned _ { Input.confirm returned _ }
+    after read_line returned _ { Input.secure returned _ }
   }
 
   // By then all of its nodes are written, and a power cut can't lose them.
@@ -379,11 +379,11 @@ pub fn HeldStore.append(take self, edit input: Input, unfinished: Unfinished) ->
       if nodes.size >= nodes_per_write {
         proof rest_of_file(range.count, written)
         spec written += nodes.size
-        flush(file, edit end, edit nodes)
+        write_nodes(file, edit end, edit nodes)
       }
     }
 
-    input.confirm()
+    input.secure()
   } catch io.Error(e) {
     // A refused input leaves nothing behind.
     if e.reason is :changed { file.resize(committed_size(@store.range.count)) }
@@ -391,7 +391,7 @@ pub fn HeldStore.append(take self, edit input: Input, unfinished: Unfinished) ->
   }
 
   proof rest_of_file(range.count, written)
-  flush(file, edit end, edit nodes)
+  write_nodes(file, edit end, edit nodes)
   file.sync()
   root = range.root()
   @turn.save(head_file, Head { root })
@@ -467,7 +467,7 @@ fn replay(mailed: Root, root: Root, edit input: Input, add: fn([u8]) fails io.Er
 // All that `join` has returned so far.
 spec fn bytes_made() -> [u8] { join.calls.flat_map(call => call.result else []) }
 
-fn flush(file: io.File, edit end: Int, edit nodes: List<Hash>) {
+fn write_nodes(file: io.File, edit end: Int, edit nodes: List<Hash>) {
   bytes = join(nodes)
   file.write_at(end, bytes)
   end += bytes.size
