@@ -118,6 +118,9 @@ claim never uses files except [
 // The claims about the lines that were read miss none.
 claim never uses io.Reader.read_until except [audit_log.read_line]
 
+// A command on a log can't open its input without seeing that the log is still in place.
+claim never uses reading.open_unwatched except [reading.open, verify_log]
+
 fn main() -> u8 {
   command = cli.read<Command>("root-witness") catch e { return cli.report(e) }
   run(command) catch failure {
@@ -175,11 +178,7 @@ fn run(command: Command) -> u8 {
       number = messages.check_inclusion(text, line.strip_suffix("\n") else line, options.root)
       io.write_stdout("entry {number} of {options.root}\n")
     }
-    :verify_log(file, options) => {
-      var input = reading.open_unwatched(file?.path())
-      audit_log.verify(edit input, options.root)
-      io.write_stdout("matches {options.root}\n")
-    }
+    :verify_log(file, options) => verify_log(file?.path(), options.root)
   }
 
   0
@@ -203,8 +202,7 @@ fn sync(dir: Path, start: Start, file: Path?) -> u8 {
 
   // A reader stops at the size that its file first had. One from before the turn could lack lines
   // that another run has stored meanwhile.
-  var input = reading.open_growing(file)
-  opened.turn.dir.confirm_in_place()
+  var input = reading.open(opened.turn.dir, file, :sync)
   comparison.compare(opened.store, start, edit input) catch Mismatch(e) {
     input.secure()  // If the file has changed, that's reported instead: the line may be gone.
     fail e
@@ -219,8 +217,7 @@ fn append(dir: Path, entries: Path?) -> u8 {
 
   through = relay.from_environment()
   found = folder.open_to_edit(dir)
-  var input = reading.open_fixed(entries)
-  found.confirm_in_place()
+  var input = reading.open(found, entries, :append)
   (opened, setup) = open_to_append(found)
   publish(opened.append(edit input, :kept), setup, through)
 }
@@ -263,8 +260,7 @@ fn check(dir: Path, start: Start, file: Path?) {
   // As in `sync`, the reader mustn't be older than the root.
   found = store.find(dir)
   log = Store.open_checked(found)
-  var input = reading.open_unwatched(file)
-  found.confirm_in_place()
+  var input = reading.open(found, file, :compare)
   comparison.compare(log, start, edit input)
   io.write_stdout("matches {log.root}, {audit_log.count_lines(edit input)} waiting\n")
 }
@@ -278,8 +274,7 @@ fn repair(dir: Path, file: Path?) {
 
   // As in `sync`, the reader mustn't be older than the turn.
   turn = folder.take_turn(folder.open_to_edit(dir))
-  var input = reading.open_unwatched(file)
-  turn.dir.confirm_in_place()
+  var input = reading.open(turn.dir, file, :compare)
   io.write_stdout("{store.rebuild(turn, Ledger.load(turn).last_mailed(), edit input)}\n")
 }
 
@@ -290,6 +285,12 @@ fn mail_again(dir: Path) -> u8 {
   report_missed(missed)
   if missed.any(one => one.is_damage) { return exit_rejected }
   if missed.is_empty() { 0 } else { exit_unfinished }
+}
+
+fn verify_log(file: Path?, root: Root) {
+  var input = reading.open_unwatched(file)
+  audit_log.verify(edit input, root)
+  io.write_stdout("matches {root}\n")
 }
 
 fn report_missed(missed: [announce.Missed]) {

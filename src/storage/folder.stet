@@ -26,8 +26,8 @@ pub fn open_to_edit(path: Path) -> LogFolder fails io.Error {
 }
 
 // Fails unless its path still leads to this folder. If it doesn't, whatever was just looked up by a
-// path may belong to another log. That includes an input, which may be kept in or beside it.
-pub fn LogFolder.confirm_in_place(self) fails io.Error {
+// path may belong to another log.
+internal fn LogFolder.confirm_in_place(self) fails io.Error {
   own = file_details.metadata_of(@opened)
   if io.stat(@path) is some(found) and found.device == own.device and found.inode == own.inode {
     return

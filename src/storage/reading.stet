@@ -6,6 +6,7 @@ import io
 import system
 import unix { Metadata }
 import xxh { Xxh64 }
+import ./folder { LogFolder }
 
 // A pipe can't take back what it gave, but a file can. So what's read from a watched file is
 // summed, and `secure` looks for it again.
@@ -19,13 +20,33 @@ type Watch =
 // The file behind an input, where in it the input begins, and how it was when it was opened.
 type Source { file: io.File, start: Size, first: Metadata }
 
-// For lines that are only compared with a root, which a change can't make them give.
+// What a command does with its lines, which decides how their file is watched.
+pub type Purpose = compare | append | sync
+
+// Opens the input for a command on this log. The folder was opened first, and another log may have
+// taken its name since. An input that's kept in or beside it would then be the other log's, so this
+// fails unless the folder is still in place afterwards.
+pub fn open(dir: LogFolder, path: Path?, purpose: Purpose) -> Input fails io.Error {
+  claim if succeeds { LogFolder.confirm_in_place returned _ }
+
+  input = match purpose {
+    :compare => open_unwatched(path)
+    :append => open_fixed(path)
+    :sync => open_growing(path)
+  }
+
+  dir.confirm_in_place()
+  input
+}
+
+// For lines that are only compared with a root, which a change can't make them give. A command that
+// has a log uses `open`.
 pub fn open_unwatched(path: Path?) -> Input fails io.Error {
   Input { reader: io.reader_or_stdin(path) }
 }
 
 // For new entries, whose file mustn't change from now on.
-pub fn open_fixed(path: Path?) -> Input fails io.Error {
+fn open_fixed(path: Path?) -> Input fails io.Error {
   (reader, found) = open_with_source(path)
   source = take found else return Input { reader }
   sum = sum_of(source.file, source.start, system.no_limit)
@@ -33,7 +54,7 @@ pub fn open_fixed(path: Path?) -> Input fails io.Error {
 }
 
 // For the audit log, which has to keep what's read from it, even through a power cut.
-pub fn open_growing(path: Path?) -> Input fails io.Error {
+fn open_growing(path: Path?) -> Input fails io.Error {
   claim if succeeds {
     result.watch is :growing(_, _) or (result.watch is :unwatched and has_found_no_file())
   }

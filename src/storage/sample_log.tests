@@ -9,6 +9,7 @@ import ./store { HeldStore }
 pub fn nine_entry_log(other_files: [(Text, Text)] = []) -> HeldStore {
   folder.create("log", other_files + store.new_files())
   io.save("entries", numbered_entries(9).join("\n"))
-  var input = reading.open_fixed("entries")
-  HeldStore.open(folder.open_to_edit("log")).append(edit input, :kept)
+  dir = folder.open_to_edit("log")
+  var input = reading.open(dir, "entries", :append)
+  HeldStore.open(dir).append(edit input, :kept)
 }
