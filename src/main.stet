@@ -23,26 +23,26 @@ import verifier/verify { lead_to }
 type Command =
   | init(Init)                                    // start a log
   | sync(file: cli.File?, Compare)                // store the audit log's new lines, and mail
-  | append(entries: cli.File?, Folder)            // append each line as an entry, and mail the root
+  | append(entries: cli.File?, DirOption)         // append each line as an entry, and mail the root
   | check(file: cli.File?, Compare)               // compare the audit log with the stored entries
-  | repair(file: cli.File?, Folder)               // rebuild the stored hashes from the audit log
-  | mail(Folder)                                  // mail the latest root to those who lack it
-  | add_witness(address: Address, Folder)         // add a witness, and print the list
-  | remove_witness(address: Address, Folder)      // erase a witness, and print the list
-  | root(Folder)                                  // print the latest root
+  | repair(file: cli.File?, DirOption)            // rebuild the stored hashes from the audit log
+  | mail(DirOption)                               // mail the latest root to those who lack it
+  | add_witness(address: Address, DirOption)      // add a witness, and print the list
+  | remove_witness(address: Address, DirOption)   // erase a witness, and print the list
+  | root(DirOption)                               // print the latest root
   | prove_entry(number: EntryNumber, ProveEntry)  // print an entry's inclusion proof
-  | prove_since(count: Count, Folder)             // print a consistency proof from an earlier root
+  | prove_since(count: Count, DirOption)          // print a consistency proof from an earlier root
   | verify(message: cli.File?, Verify)            // check a mail, and print the root to keep
   // check an entry's inclusion proof
   | verify_entry(proof_file: cli.File, entry_file: cli.File?, HeldRoot)
   | verify_log(file: cli.File?, HeldRoot)  // check a copy of the audit log against a root
 
-data Folder {
-  dir: cli.File,  // the log's folder
+data DirOption {
+  folder: cli.File,  // the log's folder
 }
 
 data Init {
-  dir: cli.File,             // the log's folder
+  folder: cli.File,          // the log's folder
   sender: Address,           // who the mail is from
   witnesses: Witnesses,      // who it goes to
   name: Text = "Audit log",  // what its subject calls the log
@@ -54,13 +54,13 @@ type EntryNumber = Count where it >= 1, "must be at least 1"
 type Start = Int where 1 <= it <= max_count
 
 data Compare {
-  dir: cli.File,     // the log's folder
+  folder: cli.File,  // the log's folder
   start: Start = 1,  // the entry that the file's first line is
 }
 
 data ProveEntry {
-  dir: cli.File,  // the log's folder
-  at: Count?,     // use the root for this many entries, and not the latest
+  folder: cli.File,  // the log's folder
+  at: Count?,        // use the root for this many entries, and not the latest
 }
 
 data Verify {
@@ -73,14 +73,14 @@ data HeldRoot {
 }
 
 Command is cli.Cli
-Folder is cli.Cli { dir as "-d --dir DIR" }
+DirOption is cli.Cli { folder as "-d --dir DIR" }
 
 Init is cli.Cli {
-  dir as "-d --dir DIR", sender as "--from ADDRESS", witnesses as "--witness ADDRESS"
+  folder as "-d --dir DIR", sender as "--from ADDRESS", witnesses as "--witness ADDRESS"
 }
 
-Compare is cli.Cli { dir as "-d --dir DIR", start as "--start N" }
-ProveEntry is cli.Cli { dir as "-d --dir DIR", at as "--at COUNT" }
+Compare is cli.Cli { folder as "-d --dir DIR", start as "--start N" }
+ProveEntry is cli.Cli { folder as "-d --dir DIR", at as "--at COUNT" }
 Verify is cli.Cli { previous as "--previous COUNT:HASH" }
 HeldRoot is cli.Cli { root as "--root COUNT:HASH" }
 
@@ -104,10 +104,11 @@ claim never uses Ledger.save except [announce.mail_root, roster.remove]
 claim never uses files except [
   files.read,
   folder.open_to_edit,
+  folder.open_or_create,
   io.Folder.lock,
   io.Folder.sync,
   Input.secure,
-  folder.create,
+  folder.Turn.create_files,
   HeldStore.append,
   store.rebuild,
   Ledger.save,
@@ -142,28 +143,35 @@ fn main() -> u8 {
 
 fn run(command: Command) -> u8 {
   // It looks up one folder, once. Each change that's allowed above is made through an open folder.
-  claim folder.open_to_edit.calls.size + folder.open_to_read.calls.size + folder.create.calls.size
+  claim folder.open_to_edit.calls.size
+      + folder.open_to_read.calls.size
+      + folder.open_or_create.calls.size
     <= 1
 
   match command {
     :init(options) => {
       setup = Config { name: options.name, sender: options.sender, witnesses: options.witnesses }
-      folder.create(options.dir.path(), [setup.new_file(), ledger.new_file()] + store.new_files())
+      init(options.folder.path(), setup)
     }
-    :sync(file, options) => return sync(options.dir.path(), options.start, file?.path())
-    :append(entries, options) => return append(options.dir.path(), entries?.path())
-    :check(file, options) => check(options.dir.path(), options.start, file?.path())
-    :repair(file, options) => repair(options.dir.path(), file?.path())
-    :mail(options) => return mail_again(options.dir.path())
-    :add_witness(address, options) => print_witnesses(roster.add(options.dir.path(), address))
-    :remove_witness(address, options) => print_witnesses(roster.remove(options.dir.path(), address))
-    :root(options) => io.write_stdout("{Store.open(store.find(options.dir.path())).root}\n")
+    :sync(file, options) => return sync(options.folder.path(), options.start, file?.path())
+    :append(entries, options) => return append(options.folder.path(), entries?.path())
+    :check(file, options) => check(options.folder.path(), options.start, file?.path())
+    :repair(file, options) => repair(options.folder.path(), file?.path())
+    :mail(options) => return mail_again(options.folder.path())
+    :add_witness(address, options) =>
+      print_witnesses(roster.add(folder.open_to_edit(options.folder.path()), address))
+    :remove_witness(address, options) =>
+      print_witnesses(roster.remove(folder.open_to_edit(options.folder.path()), address))
+    :root(options) => {
+      log = Store.open(folder.open_to_read(options.folder.path()))
+      io.write_stdout("{log.root}\n")
+    }
     :prove_entry(number, options) => {
-      log = Store.open(store.find(options.dir.path()))
+      log = Store.open(folder.open_to_read(options.folder.path()))
       io.write_stdout(prover.prove_inclusion(log, number, options.at else log.root.count).to_text())
     }
     :prove_since(count, options) => {
-      log = Store.open(store.find(options.dir.path()))
+      log = Store.open(folder.open_to_read(options.folder.path()))
       io.write_stdout(
         Announcement { root: log.root, proofs: [prover.prove_since(log, count)] }.to_text()
       )
@@ -184,7 +192,12 @@ fn run(command: Command) -> u8 {
   0
 }
 
-fn sync(dir: Path, start: Start, file: Path?) -> u8 {
+fn init(folder_path: Path, setup: Config) {
+  turn = folder.take_turn(folder.open_or_create(folder_path))
+  turn.create_files([setup.new_file(), ledger.new_file()] + store.new_files())
+}
+
+fn sync(folder_path: Path, start: Start, file: Path?) -> u8 {
   // What's stored begins with the line after those that gave the latest root, and is all complete.
   claim before HeldStore.append(log, _, unfinished) {
     unfinished is :ignored
@@ -198,37 +211,37 @@ fn sync(dir: Path, start: Start, file: Path?) -> u8 {
   claim before announce.mail_root { HeldStore.append returned _ }
 
   through = relay.from_environment()
-  (opened, setup) = open_to_append(folder.open_to_edit(dir))
+  (log, setup) = open_to_append(folder.open_to_edit(folder_path))
 
   // A reader stops at the size that its file first had. One from before the turn could lack lines
   // that another run has stored meanwhile.
-  var input = reading.open(opened.turn.dir, file, :sync)
-  comparison.compare(opened.store, start, edit input) catch Mismatch(e) {
+  var input = reading.open(log.turn.dir, file, :sync)
+  comparison.compare(log.store, start, edit input) catch Mismatch(e) {
     input.secure()  // If the file has changed, that's reported instead: the line may be gone.
     fail e
   }
 
-  publish(opened.append(edit input, :ignored), setup, through)
+  publish(log.append(edit input, :ignored), setup, through)
 }
 
-fn append(dir: Path, entries: Path?) -> u8 {
+fn append(folder_path: Path, entries: Path?) -> u8 {
   // Its file is watched from before it waits for its turn.
   claim before HeldStore.open(_) { reading.open_fixed(entries) returned _ }
 
   through = relay.from_environment()
-  found = folder.open_to_edit(dir)
-  var input = reading.open(found, entries, :append)
-  (opened, setup) = open_to_append(found)
-  publish(opened.append(edit input, :kept), setup, through)
+  dir = folder.open_to_edit(folder_path)
+  var input = reading.open(dir, entries, :append)
+  (log, setup) = open_to_append(dir)
+  publish(log.append(edit input, :kept), setup, through)
 }
 
 fn open_to_append(take dir: LogFolder) -> (HeldStore, Config) {
-  opened = HeldStore.open(dir)
-  setup = Config.load(opened.turn)
+  log = HeldStore.open(dir)
+  setup = Config.load(log.turn)
 
   // If the range was restored from an older copy, appending would fork its history.
-  _ = prover.prove_consistency(opened.store, Ledger.load(opened.turn).last_mailed())
-  (opened, setup)
+  _ = prover.prove_consistency(log.store, Ledger.load(log.turn).last_mailed())
+  (log, setup)
 }
 
 // Prints and mails the root after an append. No failure here may look like one that calls for
@@ -247,7 +260,7 @@ fn publish(log: HeldStore, setup: Config, through: mail.Relay) -> u8 {
   if missed.is_empty() { exit_code } else { exit_unfinished }
 }
 
-fn check(dir: Path, start: Start, file: Path?) {
+fn check(folder_path: Path, start: Start, file: Path?) {
   claim never uses files except [files.read, io.Folder.sync]
   claim before io.write_stdout {
     any Store.open_checked returned log {
@@ -258,14 +271,14 @@ fn check(dir: Path, start: Start, file: Path?) {
   }
 
   // As in `sync`, the reader mustn't be older than the root.
-  found = store.find(dir)
-  log = Store.open_checked(found)
-  var input = reading.open(found, file, :compare)
+  dir = folder.open_to_read(folder_path)
+  log = Store.open_checked(dir)
+  var input = reading.open(dir, file, :compare)
   comparison.compare(log, start, edit input)
   io.write_stdout("matches {log.root}, {audit_log.count_lines(edit input)} waiting\n")
 }
 
-fn repair(dir: Path, file: Path?) {
+fn repair(folder_path: Path, file: Path?) {
   claim before store.rebuild(_, mailed, _) {
     last Ledger.load returned record and mailed == record.last_mailed()
   }
@@ -273,14 +286,14 @@ fn repair(dir: Path, file: Path?) {
   claim never uses files except [files.read, folder.open_to_edit, io.Folder.lock, store.rebuild]
 
   // As in `sync`, the reader mustn't be older than the turn.
-  turn = folder.take_turn(folder.open_to_edit(dir))
+  turn = folder.take_turn(folder.open_to_edit(folder_path))
   var input = reading.open(turn.dir, file, :compare)
   io.write_stdout("{store.rebuild(turn, Ledger.load(turn).last_mailed(), edit input)}\n")
 }
 
-fn mail_again(dir: Path) -> u8 {
+fn mail_again(folder_path: Path) -> u8 {
   through = relay.from_environment()
-  log = HeldStore.open(folder.open_to_edit(dir))
+  log = HeldStore.open(folder.open_to_edit(folder_path))
   missed = announce.mail_root(log, Config.load(log.turn), through)
   report_missed(missed)
   if missed.any(one => one.is_damage) { return exit_rejected }

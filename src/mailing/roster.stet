@@ -3,7 +3,7 @@ pub module
 
 import io
 import range/peaks { Root }
-import storage/folder { Damaged, Turn }
+import storage/folder { Damaged, LogFolder, Turn }
 import storage/store
 import ./config { Address, Config, Witnesses, config_file }
 import ./ledger { Ledger, ledger_file }
@@ -21,14 +21,8 @@ pub Refusal is Shown {
 }
 
 // Puts the address at the end of the list, unless it's there already. Returns the new settings.
-pub fn add(dir: Path, witness: Address) -> Config fails io.Error | Damaged {
-  claim never uses files except [
-    files.read,
-    folder.open_to_edit,
-    io.Folder.lock,
-    io.Folder.sync,
-    Config.save,
-  ]
+pub fn add(take dir: LogFolder, witness: Address) -> Config fails io.Error | Damaged {
+  claim never uses files except [files.read, io.Folder.lock, io.Folder.sync, Config.save]
   claim before Config.save(saved, _) {
     last Config.load returned earlier
       and not earlier.witnesses.has(witness)
@@ -49,10 +43,9 @@ pub fn add(dir: Path, witness: Address) -> Config fails io.Error | Damaged {
 }
 
 // Takes the address off the list, and out of the record of mail. Returns the new settings.
-pub fn remove(dir: Path, witness: Address) -> Config fails io.Error | Damaged | Refusal {
+pub fn remove(take dir: LogFolder, witness: Address) -> Config fails io.Error | Damaged | Refusal {
   claim never uses files except [
     files.read,
-    folder.open_to_edit,
     io.Folder.lock,
     io.Folder.sync,
     Turn.remove_leftovers,
@@ -144,8 +137,8 @@ spec fn is_current(setup: Config) -> Bool {
 
 // A folder has no log until it has a root, even if an unfinished `init` has left its settings.
 // Reading the root also makes durable whatever a killed run had saved, so that it can be built on.
-fn take_turn_at_log(dir: Path) -> Turn {
-  turn = folder.take_turn(folder.open_to_edit(dir))
+fn take_turn_at_log(take dir: LogFolder) -> Turn {
+  turn = folder.take_turn(dir)
   _ = store.latest_root(turn.dir)
   turn
 }

@@ -6,6 +6,9 @@ import file_trees
 import io
 import json { Json }
 
+// A folder has a log once it has this file, which holds the latest root.
+pub const head_file = "head.json"
+
 // A file isn't as this tool left it.
 pub data Damaged { file: Text, problem: Text }
 
@@ -17,12 +20,21 @@ pub Damaged is Shown {
 // log even if `path` comes to lead to another.
 pub type LogFolder { path: Path, pub readonly opened: io.Folder }
 
+// Where there's no folder, it's the head that's reported as missing, as it is in an empty one.
 pub fn open_to_read(path: Path) -> LogFolder fails io.Error {
-  LogFolder { path, opened: io.Folder.open_to_read(path) }
+  opened = io.Folder.open_to_read(path) catch e { fail io.error("{path}/{head_file}", e.reason) }
+  LogFolder { path, opened }
 }
 
 pub fn open_to_edit(path: Path) -> LogFolder fails io.Error {
   LogFolder { path, opened: io.Folder.open_to_edit(path) }
+}
+
+pub fn open_or_create(path: Path) -> LogFolder fails io.Error {
+  claim io.Folder.open_or_create.calls.size <= 1
+  claim never uses files except [files.read, io.Folder.open_or_create]
+
+  LogFolder { path, opened: io.Folder.open_or_create(path) }
 }
 
 // Fails unless its path still leads to this folder. If it doesn't, whatever was just looked up by a
@@ -92,23 +104,16 @@ pub fn Turn.remove_leftovers(self, files: [Str]) fails io.Error {
 
 // Makes a new log's files, from their names and contents. It changes nothing if any is there with
 // other contents, so it can finish what a crash left, but can't wipe a log that has begun.
-pub fn create(path: Path, files: [(Text, Text)]) fails io.Error {
-  claim io.Folder.open_or_create.calls.size <= 1
-  claim never uses files except [
-    files.read,
-    io.Folder.open_or_create,
-    io.Folder.lock,
-    io.Folder.save,
-  ]
+pub fn Turn.create_files(self, files: [(Text, Text)]) fails io.Error {
+  claim never uses files except [files.read, io.Folder.save]
 
-  dir = io.Folder.open_or_create(path)
-  _lock = dir.lock()
+  opened = @dir.opened
   for (name, contents) in files {
-    stat = dir.stat(name) else continue
-    if stat.size != contents.size or dir.read(name) != contents.bytes {
-      fail dir.error(name, :exists)
+    stat = opened.stat(name) else continue
+    if stat.size != contents.size or opened.read(name) != contents.bytes {
+      fail opened.error(name, :exists)
     }
   }
 
-  for (name, contents) in files { dir.save(name, contents) }
+  for (name, contents) in files { opened.save(name, contents) }
 }

@@ -15,11 +15,10 @@ import range/peaks {
 }
 import verifier/verify { lead_to, leaves_for }
 import ./audit_log { Mismatch, Unfinished, are_continued, lines_read, read_line }
-import ./folder { Damaged, LogFolder, Turn }
+import ./folder { Damaged, LogFolder, Turn, head_file }
 import ./reading { Input }
 
 pub const nodes_file = "range.mmr"
-const head_file = "head.json"
 const nodes_per_write = 32_768
 
 data Head { root: Root }
@@ -40,11 +39,6 @@ pub type HeldStore { pub readonly turn: Turn, pub readonly store: Store }
 // The names and contents of an empty range's files. The one that `open` reads first comes last.
 pub fn new_files() -> List<(Text, Text)> {
   [(nodes_file, ""), (head_file, folder.encode(Head { root: Range.new().root() }))]
-}
-
-// Opens a log's folder to read. Where there's no folder, it's the root that's reported as missing.
-pub fn find(path: Path) -> LogFolder fails io.Error {
-  folder.open_to_read(path) catch e { fail io.error("{path}/{head_file}", e.reason) }
 }
 
 // Fails unless the stored peaks bag to the stored root.
