@@ -21,18 +21,18 @@ import verifier/verify { lead_to }
 
 // Keeps an audit log's Merkle mountain range, and mails each new root to witnesses.
 type Command =
-  | init(Init)                                    // start a log
-  | sync(file: cli.File?, Compare)                // store the audit log's new lines, and mail
-  | append(entries: cli.File?, DirOption)         // append each line as an entry, and mail the root
-  | check(file: cli.File?, Compare)               // compare the audit log with the stored entries
-  | repair(file: cli.File?, DirOption)            // rebuild the stored hashes from the audit log
-  | mail(DirOption)                               // mail the latest root to those who lack it
-  | add_witness(address: Address, DirOption)      // add a witness, and print the list
-  | remove_witness(address: Address, DirOption)   // erase a witness, and print the list
-  | root(DirOption)                               // print the latest root
-  | prove_entry(number: EntryNumber, ProveEntry)  // print an entry's inclusion proof
-  | prove_since(count: Count, DirOption)          // print a consistency proof from an earlier root
-  | verify(message: cli.File?, Verify)            // check a mail, and print the root to keep
+  | init(Init)                                   // start a log
+  | sync(file: cli.File?, Compare)               // store the audit log's new lines, and mail
+  | append(entries: cli.File?, DirOption)        // append each line as an entry, and mail the root
+  | check(file: cli.File?, Compare)              // compare the audit log with the stored entries
+  | repair(file: cli.File?, DirOption)           // rebuild the stored hashes from the audit log
+  | mail(DirOption)                              // mail the latest root to those who lack it
+  | add_witness(address: Address, DirOption)     // add a witness, and print the list
+  | remove_witness(address: Address, DirOption)  // erase a witness, and print the list
+  | root(DirOption)                              // print the latest root
+  | prove_entry(number: Count, ProveEntry)       // print an entry's inclusion proof
+  | prove_since(count: Count, DirOption)         // print a consistency proof from an earlier root
+  | verify(message: cli.File?, Verify)           // check a mail, and print the root to keep
   // check an entry's inclusion proof
   | verify_entry(proof_file: cli.File, entry_file: cli.File?, HeldRoot)
   | verify_log(file: cli.File?, HeldRoot)  // check a copy of the audit log against a root
@@ -48,14 +48,11 @@ data Init {
   name: Text = "Audit log",  // what its subject calls the log
 }
 
-type EntryNumber = Count where it >= 1, "must be at least 1"
-
-// Unlike an EntryNumber, this has its true range in the help.
-type Start = Int where 1 <= it <= max_count
+type EntryNumber = Int where 1 <= it <= max_count
 
 data Compare {
-  folder: cli.File,  // the log's folder
-  start: Start = 1,  // the entry that the file's first line is
+  folder: cli.File,        // the log's folder
+  start: EntryNumber = 1,  // the entry that the file's first line is
 }
 
 data ProveEntry {
@@ -166,10 +163,7 @@ fn run(command: Command) -> u8 {
       log = Store.open(folder.open_to_read(options.folder.path()))
       io.write_stdout("{log.root}\n")
     }
-    :prove_entry(number, options) => {
-      log = Store.open(folder.open_to_read(options.folder.path()))
-      io.write_stdout(prover.prove_inclusion(log, number, options.at else log.root.count).to_text())
-    }
+    :prove_entry(number, options) => return prove_entry(options.folder.path(), number, options.at)
     :prove_since(count, options) => {
       log = Store.open(folder.open_to_read(options.folder.path()))
       io.write_stdout(
@@ -197,7 +191,7 @@ fn init(folder_path: Path, setup: Config) {
   turn.create_files([setup.new_file(), ledger.new_file()] + store.new_files())
 }
 
-fn sync(folder_path: Path, start: Start, file: Path?) -> u8 {
+fn sync(folder_path: Path, start: EntryNumber, file: Path?) -> u8 {
   // What's stored begins with the line after those that gave the latest root, and is all complete.
   claim before HeldStore.append(log, _, unfinished) {
     unfinished is :ignored
@@ -260,7 +254,7 @@ fn publish(log: HeldStore, setup: Config, through: mail.Relay) -> u8 {
   if missed.is_empty() { exit_code } else { exit_unfinished }
 }
 
-fn check(folder_path: Path, start: Start, file: Path?) {
+fn check(folder_path: Path, start: EntryNumber, file: Path?) {
   claim never uses files except [files.read, io.Folder.sync]
   claim before io.write_stdout {
     any Store.open_checked returned log {
@@ -298,6 +292,16 @@ fn mail_again(folder_path: Path) -> u8 {
   report_missed(missed)
   if missed.any(one => one.is_damage) { return exit_rejected }
   if missed.is_empty() { 0 } else { exit_unfinished }
+}
+
+fn prove_entry(folder_path: Path, given: Count, at: Count?) -> u8 {
+  // If cli read this as an EntryNumber, it would refuse 0 in other words than users know.
+  number = EntryNumber.of(given)
+    else return cli.report(cli.invalid("root-witness", "NUMBER: must be at least 1"))
+
+  log = Store.open(folder.open_to_read(folder_path))
+  io.write_stdout(prover.prove_inclusion(log, number, at else log.root.count).to_text())
+  0
 }
 
 fn verify_log(file: Path?, root: Root) {
