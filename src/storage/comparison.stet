@@ -8,8 +8,9 @@ import range/peaks { Count, Range, Subtree, all_merged, is_root_of, match_leaves
 import verifier/verify { InclusionProof, included_at, lead_to, leaves_for }
 import ./audit_log { Mismatch, Place, are_continued, lines_read, read_line }
 import ./folder { Damaged }
+import ./node_file { NodeReader, damaged }
 import ./reading { Input }
-import ./store { NodeReader, Store, damaged }
+import ./store { Store }
 
 // There would be a gap between the log's last entry and the file's first line.
 pub data LateStart { count: Count, start: Count }

@@ -8,7 +8,8 @@ import range/peaks { Count, Root, is_root_of, match_leaves }
 import verifier/messages { Inclusion }
 import verifier/verify { ConsistencyProof, InclusionProof, included_at, is_consistent }
 import ./folder { Damaged }
-import ./store { Store, damaged }
+import ./node_file { damaged }
+import ./store { Store }
 
 // The log had only `count` entries, which is fewer than were asked about.
 pub data TooFew { count: Count, wanted: Count }

@@ -1,24 +1,23 @@
-// The range on disk. One file has the hash of every node, in the order that they were made, and
-// another has the root, whose count says how much of the first is committed. Committed nodes never
-// change, so reading needs no lock.
+// The range on disk: the file of nodes, and the head, whose root says how much of that file is
+// committed. Committed nodes never change, so reading needs no lock.
 pub module
-
-part proofs/store
 
 import io
 import json { Json }
-import range/hashing { Hash, hash_size, joined, leaf_hash }
-import range/layout { Span, cover, node_count, nodes_of }
+import range/hashing { Hash, hash_size, leaf_hash }
+import range/layout { node_count, nodes_of }
 import range/peaks {
   Count, Range, Root, Subtree, all_merged, are_aligned, is_root_of, leaf_count, match_leaves,
-  tree_hash,
 }
 import verifier/verify { lead_to, leaves_for }
 import ./audit_log { Mismatch, Unfinished, are_continued, lines_read, read_line }
 import ./folder { Damaged, LogFolder, Turn, head_file }
+import ./node_file {
+  NodeReader, are_leaves_in, are_nodes_in, committed_size, damaged, file_of, has_nodes, join,
+  nodes_file, read_range, read_subtrees, write_nodes,
+}
 import ./reading { Input }
 
-pub const nodes_file = "range.mmr"
 const nodes_per_write = 32_768
 
 data Head { root: Root }
@@ -103,7 +102,7 @@ fn Store.check_nodes(self) fails io.Error | Damaged {
 
   var stored = @node_reader(), range = Range.new(), nodes = List<Hash>()
   while range.count < @root.count {
-    invariant nodes.is_empty() and range.count <= @root.count and stored.input.name == @nodes.name
+    invariant nodes.is_empty() and range.count <= @root.count and stored.name() == @nodes.name
     invariant every contents: List<u8> {
       every leaves: List<Hash> {
         if io.holds(@nodes.name, contents) and are_leaves_in(contents, leaves, @root.count) {
@@ -116,7 +115,7 @@ fn Store.check_nodes(self) fails io.Error | Damaged {
     first = node_count(range.count)
     range.append(Subtree { height: 0, hash: stored.read(first) }, edit nodes)
     for height in 1..nodes.size {
-      invariant stored.input.name == @nodes.name
+      invariant stored.name() == @nodes.name
       invariant every contents: List<u8> {
         if io.holds(@nodes.name, contents) { are_nodes_in(contents, nodes[..height], first) }
       }
@@ -135,20 +134,6 @@ fn Store.check_nodes(self) fails io.Error | Damaged {
   }
 }
 
-// The node that a file has at this position.
-spec fn node_in(contents: [u8], position: Int) -> Hash? {
-  opaque
-  Hash.from_bytes(try contents.slice(position * hash_size, (position + 1) * hash_size))
-}
-
-spec fn are_nodes_in(contents: [u8], nodes: [Hash], first: Int) -> Bool {
-  every at, node in nodes { node_in(contents, first + at) == node }
-}
-
-spec fn are_leaves_in(contents: [u8], leaves: [Hash], count: Count) -> Bool {
-  every at in 0..count { leaves.get(at) == node_in(contents, node_count(at)) }
-}
-
 // Waits for the folder's turn.
 pub fn HeldStore.open(take dir: LogFolder) -> HeldStore fails io.Error | Damaged {
   claim before Store.open(_) { folder.take_turn returned _ }
@@ -158,20 +143,9 @@ pub fn HeldStore.open(take dir: LogFolder) -> HeldStore fails io.Error | Damaged
   HeldStore { turn, store }
 }
 
-pub fn damaged(problem: Str) -> Damaged { Damaged { file: nodes_file, problem } }
-
 // Whether the store is the range over these leaves, and its file is as appending left it.
 pub spec fn Store.is_intact(self, leaves: [Hash]) -> Bool {
   is_root_of(@root, leaves) and has_nodes(@nodes, leaves, @root.count)
-}
-
-// Whether each read so far has found the nodes for the first `count` of these leaves. A write
-// between two reads could make that false, so a pub function that relies on it also claims that it
-// only reads.
-spec fn has_nodes(nodes: io.File, leaves: [Hash], count: Count) -> Bool {
-  any contents: List<u8> {
-    io.holds(nodes.name, contents) and file_of(leaves, count).is_prefix_of(contents)
-  }
 }
 
 // The fewest subtrees that cover the leaves in from..to.
@@ -205,76 +179,7 @@ pub fn Store.range_at(self, count: Count) -> Range fails io.Error | Damaged {
   read_range(@nodes, count)
 }
 
-fn read_range(nodes: io.File, count: Count) -> Range {
-  Range.new().extended(read_subtrees(nodes, 0, count))
-    else panic("the nodes that cover 0..count are peaks")
-}
-
-fn read_subtrees(nodes: io.File, from: Count, to: Count) -> List<Subtree> {
-  require from <= to
-  claim if succeeds {
-    are_aligned(result, from) and from + leaf_count(result) == to
-  }
-
-  claim every leaves: List<Hash> {
-    every count: Count {
-      if to <= count and has_nodes(nodes, leaves, count) {
-        fails io.Error or (succeeds and match_leaves(result, leaves, from))
-      }
-    }
-  }
-
-  spans = cover(from, to)
-  var subtrees = List<Subtree>()
-  for at, span in spans {
-    invariant from + leaf_count(subtrees) == if at == 0 { from } else { spans[at - 1].end() }
-
-    subtrees.push(Subtree { height: span.height, hash: read_node(nodes, span) })
-  }
-
-  subtrees
-}
-
-fn read_node(nodes: io.File, span: Span) -> Hash {
-  proved require span.first % (1 << span.height) == 0
-  claim every leaves: List<Hash> {
-    every count: Count {
-      if span.end() <= count and has_nodes(nodes, leaves, count) {
-        fails io.Error or (succeeds and result == tree_hash(leaves, span.first, span.height))
-      }
-    }
-  }
-
-  proof node_is_in_file(span)
-  bytes = nodes.read_exact(span.position() * hash_size, hash_size)
-    else fail damaged("it has been cut short")
-  Hash.from_bytes(bytes) else panic("read_exact gives the size that was asked for")
-}
-
-// Reads many of the committed nodes quickly, if they're asked for in order.
-pub type NodeReader { input: io.Reader }
-
-pub fn Store.node_reader(self) -> NodeReader {
-  NodeReader { input: @nodes.reader(max_bytes: committed_size(@root.count)) }
-}
-
-pub fn NodeReader.read(edit self, position: Int) -> Hash fails io.Error | Damaged {
-  claim @input.name == old @input.name
-  claim every contents: List<u8> {
-    if succeeds and io.holds(@input.name, contents) { node_in(contents, position) == result }
-  }
-
-  if not @input.seek(position * hash_size) or @input.fill(hash_size) < hash_size {
-    fail damaged("it has been cut short")
-  }
-
-  Hash.from_bytes(@input.buffered()[..hash_size]) else panic("that is the size of a hash")
-}
-
-fn committed_size(count: Count) -> Int { node_count(count) * hash_size }
-
-// The contents of the file for the first `count` of these leaves.
-pub spec fn file_of(leaves: [Hash], count: Count) -> [u8] { joined(nodes_of(leaves, count)) }
+internal fn Store.node_reader(self) -> NodeReader { NodeReader.new(@nodes, @root.count) }
 
 // Whether each byte in start..end has been written.
 spec fn is_written(start: Int, end: Int) -> Bool {
@@ -371,7 +276,7 @@ pub fn HeldStore.append(take self, edit input: Input, unfinished: Unfinished) ->
       range.append(Subtree { height: 0, hash: leaf_hash(entry) }, edit nodes)
       proof layout.leaf_adds_nodes(range.count)
       if nodes.size >= nodes_per_write {
-        proof rest_of_file(range.count, written)
+        proof node_file.rest_of_file(range.count, written)
         spec written += nodes.size
         write_nodes(file, edit end, edit nodes)
       }
@@ -384,7 +289,7 @@ pub fn HeldStore.append(take self, edit input: Input, unfinished: Unfinished) ->
     fail e
   }
 
-  proof rest_of_file(range.count, written)
+  proof node_file.rest_of_file(range.count, written)
   write_nodes(file, edit end, edit nodes)
   file.sync()
   root = range.root()
@@ -452,7 +357,7 @@ fn replay(mailed: Root, root: Root, edit input: Input, add: fn([u8]) fails io.Er
     if range.count == mailed.count and range.root() != mailed { fail Mismatch.other_root(mailed) }
     if range.count == root.count { break }
     add(join(audit_log.append_line(edit range, edit input)))
-    proof leaf_extends_file(range.count)
+    proof node_file.leaf_extends_file(range.count)
   }
 
   if range.root() != root { fail Mismatch.other_root(root) }
@@ -460,18 +365,3 @@ fn replay(mailed: Root, root: Root, edit input: Input, add: fn([u8]) fails io.Er
 
 // All that `join` has returned so far.
 spec fn bytes_made() -> [u8] { join.calls.flat_map(call => call.result else []) }
-
-fn write_nodes(file: io.File, edit end: Int, edit nodes: List<Hash>) {
-  bytes = join(nodes)
-  file.write_at(end, bytes)
-  end += bytes.size
-  nodes.clear()
-}
-
-fn join(nodes: [Hash]) -> List<u8> {
-  claim result == joined(nodes)
-
-  var bytes = List<u8>()
-  for node in nodes { bytes.extend(node.bytes) }
-  bytes
-}

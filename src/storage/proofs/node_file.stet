@@ -1,6 +1,6 @@
-part of store
+part of node_file
 
-proof fn rest_of_file(count: Count, written: Int) {
+pub proof fn rest_of_file(count: Count, written: Int) {
   require 0 <= written <= node_count(count)
   claim every leaves: List<Hash> {
     joined(nodes_of(leaves, count)[written..]) == file_of(leaves, count)[written * hash_size..]
@@ -27,7 +27,7 @@ proof fn node_is_in_file(span: Span) {
   }
 }
 
-proof fn leaf_extends_file(count: Count) {
+pub proof fn leaf_extends_file(count: Count) {
   require count > 0
   claim every leaves: List<Hash> {
     file_of(leaves, count)
