@@ -13,8 +13,10 @@ import server/mail
 import storage/audit_log { Mismatch, lines_read }
 import storage/comparison { LateStart }
 import storage/folder { Damaged, LogFolder }
+import storage/integrity
 import storage/prover { TooFew }
 import storage/reading { Input }
+import storage/rebuilding
 import storage/store { HeldStore, Store }
 import verifier/messages { Announcement, Rejection }
 import verifier/verify { lead_to }
@@ -107,7 +109,7 @@ claim never uses files except [
   Input.secure,
   folder.Turn.create_files,
   HeldStore.append,
-  store.rebuild,
+  rebuilding.rebuild,
   Ledger.save,
   Config.save,
   folder.Turn.remove_leftovers,
@@ -257,7 +259,7 @@ fn publish(log: HeldStore, setup: Config, through: mail.Relay) -> u8 {
 fn check(folder_path: Path, start: EntryNumber, file: Path?) {
   claim never uses files except [files.read, io.Folder.sync]
   claim before io.write_stdout {
-    any Store.open_checked returned log {
+    any integrity.open_checked returned log {
       any comparison.compare(compared, from, _) returned _ {
         compared.root == log.root and from == start
       }
@@ -266,23 +268,28 @@ fn check(folder_path: Path, start: EntryNumber, file: Path?) {
 
   // As in `sync`, the reader mustn't be older than the root.
   dir = folder.open_to_read(folder_path)
-  log = Store.open_checked(dir)
+  log = integrity.open_checked(dir)
   var input = reading.open(dir, file, :compare)
   comparison.compare(log, start, edit input)
   io.write_stdout("matches {log.root}, {audit_log.count_lines(edit input)} waiting\n")
 }
 
 fn repair(folder_path: Path, file: Path?) {
-  claim before store.rebuild(_, mailed, _) {
-    last Ledger.load returned record and mailed == record.last_mailed()
+  claim before rebuilding.rebuild(_, last_mailed, _) {
+    last Ledger.load returned ledger and last_mailed == ledger.last_mailed()
   }
 
-  claim never uses files except [files.read, folder.open_to_edit, io.Folder.lock, store.rebuild]
+  claim never uses files except [
+    files.read,
+    folder.open_to_edit,
+    io.Folder.lock,
+    rebuilding.rebuild,
+  ]
 
   // As in `sync`, the reader mustn't be older than the turn.
   turn = folder.take_turn(folder.open_to_edit(folder_path))
   var input = reading.open(turn.dir, file, :compare)
-  io.write_stdout("{store.rebuild(turn, Ledger.load(turn).last_mailed(), edit input)}\n")
+  io.write_stdout("{rebuilding.rebuild(turn, Ledger.load(turn).last_mailed(), edit input)}\n")
 }
 
 fn mail_again(folder_path: Path) -> u8 {

@@ -7,14 +7,13 @@ import json { Json }
 import range/hashing { Hash, hash_size, leaf_hash }
 import range/layout { node_count, nodes_of }
 import range/peaks {
-  Count, Range, Root, Subtree, all_merged, are_aligned, is_root_of, leaf_count, match_leaves,
+  Count, Range, Root, Subtree, are_aligned, is_root_of, leaf_count, match_leaves,
 }
-import verifier/verify { lead_to, leaves_for }
-import ./audit_log { Mismatch, Unfinished, are_continued, lines_read, read_line }
+import ./audit_log { Unfinished, are_continued, lines_read, read_line }
 import ./folder { Damaged, LogFolder, Turn, head_file }
 import ./node_file {
-  NodeReader, are_leaves_in, are_nodes_in, committed_size, damaged, file_of, has_nodes, join,
-  nodes_file, read_range, read_subtrees, write_nodes,
+  NodeReader, committed_size, damaged, file_of, has_nodes, nodes_file, read_range, read_subtrees,
+  write_nodes,
 }
 import ./reading { Input }
 
@@ -27,7 +26,11 @@ Head is Json { is_saved = true }
 pub data Full {}
 
 // The range as it was when it was opened.
-pub type Store { nodes: io.File, pub readonly root: Root, pub readonly range: Range }
+pub type Store {
+  internal readonly nodes: io.File,
+  pub readonly root: Root,
+  pub readonly range: Range,
+}
   claim @range.has_root(@root)
 
 // A store that was opened during a turn, so its root stays the latest for as long as this is held.
@@ -62,76 +65,13 @@ pub fn Store.open(dir: LogFolder) -> Store fails io.Error | Damaged {
 }
 
 pub fn latest_root(dir: LogFolder) -> Root fails io.Error | Damaged {
+  claim if succeeds {
+    last folder.load<Head>(_, head_file) returned head and head.root == result
+  }
+
   root = folder.load<Head>(dir, head_file).root
   dir.opened.sync()  // A run may have died just after replacing the head.
   root
-}
-
-// Like `open`, but also fails unless every committed node is right. To lose them all is damage too.
-pub fn Store.open_checked(dir: LogFolder) -> Store fails io.Error | Damaged {
-  claim if succeeds {
-    any Store.check_nodes(checked) returned _ { checked.root == result.root }
-  }
-
-  log = Store.open(dir) catch io.Error(e) {
-    if e.reason is :missing and e.path == dir.opened.name_of(nodes_file) {
-      fail damaged("it's missing")
-    }
-
-    fail e
-  }
-
-  log.check_nodes()
-  log
-}
-
-// Appends the stored leaves afresh, which has to give each stored parent, and then the root.
-fn Store.check_nodes(self) fails io.Error | Damaged {
-  claim never uses files except [files.read]
-
-  // It only passes if the stored leaves give the root, and each node is the one that they make.
-  claim every contents: List<u8> {
-    every leaves: List<Hash> {
-      if succeeds
-          and io.holds(@nodes.name, contents)
-          and are_leaves_in(contents, leaves, @root.count) {
-        is_root_of(@root, leaves) and are_nodes_in(contents, nodes_of(leaves, @root.count), 0)
-      }
-    }
-  }
-
-  var stored = @node_reader(), range = Range.new(), nodes = List<Hash>()
-  while range.count < @root.count {
-    invariant nodes.is_empty() and range.count <= @root.count and stored.name() == @nodes.name
-    invariant every contents: List<u8> {
-      every leaves: List<Hash> {
-        if io.holds(@nodes.name, contents) and are_leaves_in(contents, leaves, @root.count) {
-          match_leaves(range.peaks, leaves, 0)
-            and are_nodes_in(contents, nodes_of(leaves, range.count), 0)
-        }
-      }
-    }
-
-    first = node_count(range.count)
-    range.append(Subtree { height: 0, hash: stored.read(first) }, edit nodes)
-    for height in 1..nodes.size {
-      invariant stored.name() == @nodes.name
-      invariant every contents: List<u8> {
-        if io.holds(@nodes.name, contents) { are_nodes_in(contents, nodes[..height], first) }
-      }
-
-      if stored.read(first + height) != nodes[height] {
-        lowest = range.count - (1 << height) + 1
-        fail damaged("the hashes of entries {lowest} to {range.count} don't agree")
-      }
-    }
-
-    nodes.clear()
-  }
-
-  if range.root() != @root {
-    fail damaged("its leaves don't give the root in {head_file}")
-  }
 }
 
 // Waits for the folder's turn.
@@ -296,72 +236,3 @@ pub fn HeldStore.append(take self, edit input: Input, unfinished: Unfinished) ->
   @turn.save(head_file, Head { root })
   HeldStore { turn: take @turn, store: Store { nodes: take @store.nodes, root, range } }
 }
-
-// Replaces the range's file with the nodes of the input's first lines, and returns the latest root.
-// Those lines have to give both that root and the last one that was mailed. Until they have, the
-// old file stays as it is.
-pub fn rebuild(turn: Turn, mailed: Root, edit input: Input) -> Root
-    fails io.Error | Damaged | Mismatch {
-  // It changes only the range's file, by a save that takes effect only if the call succeeds.
-  claim before io.Folder.save_with(_, name, _, is_durable) { name == nodes_file and is_durable }
-  claim never uses files except [files.read, io.Folder.sync, io.Folder.save_with]
-  claim succeeds == (io.Folder.save_with returned _)
-
-  claim if succeeds {
-    last folder.load<Head>(_, head_file) returned head
-      and head.root == result
-      and last replay(first, second) returned _
-      and first == mailed
-      and second == result
-  }
-
-  root = latest_root(turn.dir)
-  if mailed.count > root.count {
-    problem = "it has {root.count} entries, but a root for {mailed.count} was mailed"
-    fail Damaged { file: head_file, problem }
-  }
-
-  turn.dir.opened.save_with(nodes_file, add => replay(mailed, root, edit input, add))
-  root
-}
-
-// Passes `add` the nodes of the input's first lines, and fails unless those give both roots.
-fn replay(mailed: Root, root: Root, edit input: Input, add: fn([u8]) fails io.Error)
-    fails io.Error | Mismatch {
-  require mailed.count <= root.count
-  claim if succeeds {
-    lines_read().size == root.count
-      and lead_to(Range.new(), lines_read(), root)
-      and lead_to(Range.new(), lines_read()[..mailed.count], mailed)
-  }
-
-  // The bytes that it makes are those that appending the same entries wrote.
-  claim every leaves: List<Hash> {
-    if succeeds and are_continued(leaves, Range.new(), lines_read()) {
-      bytes_made() == file_of(leaves, root.count)
-    }
-  }
-
-  var range = Range.new()
-  loop {
-    invariant range.count == lines_read().size <= root.count
-    invariant range.peaks == all_merged([], leaves_for(lines_read()))
-    invariant range.count <= mailed.count
-      or lead_to(Range.new(), lines_read()[..mailed.count], mailed)
-    invariant every leaves: List<Hash> {
-      if are_continued(leaves, Range.new(), lines_read()) {
-        match_leaves(range.peaks, leaves, 0) and bytes_made() == file_of(leaves, range.count)
-      }
-    }
-
-    if range.count == mailed.count and range.root() != mailed { fail Mismatch.other_root(mailed) }
-    if range.count == root.count { break }
-    add(join(audit_log.append_line(edit range, edit input)))
-    proof node_file.leaf_extends_file(range.count)
-  }
-
-  if range.root() != root { fail Mismatch.other_root(root) }
-}
-
-// All that `join` has returned so far.
-spec fn bytes_made() -> [u8] { join.calls.flat_map(call => call.result else []) }
