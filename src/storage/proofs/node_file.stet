@@ -37,3 +37,14 @@ pub proof fn leaf_extends_file(count: Count) {
     hashing.joined_in_parts(nodes_of(leaves, count), node_count(count - 1))
   }
 }
+
+pub proof fn leaf_extends_nodes(count: Count, written: Int) {
+  require count > 0, 0 <= written <= node_count(count - 1)
+  claim every leaves: List<Hash> {
+    nodes_of(leaves, count)[written..]
+      == nodes_of(leaves, count - 1)[written..]
+        + peaks.trees_ending_at(leaves, count, 0, count.trailing_zeros())
+  }
+
+  layout.leaf_adds_nodes(count)
+}
