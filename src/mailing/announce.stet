@@ -244,63 +244,85 @@ fn send_all(
 
   claim is_relay_unusable() or every outgoing in outbox { was_offered(outgoing.witness) }
 
-  var session = mail.new_session(relay, mail.Options {}), missed = List<Missed>()
-  var has_taken_mail = false  // On the connection that's open.
-  for at, outgoing in outbox {
-    invariant is_up_to_date(mailed, old mailed, root)
-    invariant every done in 0..at {
-      was_accepted(outbox[done].witness) or is_listed(outbox[done].witness, missed)
+  var session = mail.new_session(relay, mail.Options {}), missed = List<Missed>(), done: Size = 0
+  while done < outbox.size {
+    invariant done <= outbox.size and is_up_to_date(mailed, old mailed, root)
+    invariant every at in 0..done {
+      was_accepted(outbox[at].witness) or is_listed(outbox[at].witness, missed)
     }
 
-    invariant every done in 0..at { was_offered(outbox[done].witness) }
-    invariant has_taken_mail or has_tried_since_last_mail(1)
+    invariant every at in 0..done { was_offered(outbox[at].witness) }
+    invariant has_tried_since_last_mail(1)
 
-    var outcome = session.send(outgoing.message)
-    if has_taken_mail and outcome is not :accepted(_) {
-      session.close()
-      if may_be_over_limit(outcome) { outcome = session.send(outgoing.message) }
-    }
+    (taken, stop) = send_while_taken(edit session, outbox[done..], root, edit mailed)
+    done += taken
+    outcome = stop else break
+    if taken > 0 { session.close() }  // It may be at its limit, so the next mail gets a new one.
 
-    has_taken_mail = outcome is :accepted(_)
-
-    witness = outgoing.witness
-    match outcome {
-      :accepted(_) => mailed.record_accepted(witness, root)
-      :outcome_unknown(_) | :partly_accepted(_) => {
-        mailed.record_attempt(witness, root)
-        missed.push(Missed { witness, reason: "the relay didn't say whether it took the mail" })
-      }
-      :rejected(receipt) | :retry(receipt) => {
-        reason = describe(receipt)
-        missed.push(Missed { witness, reason })
-
-        // The rest would only wait for the same failure, or repeat a wrong password.
-        if would_fail_anyone(receipt) {
-          for untried in outbox[at + 1..] {
-            missed.push(Missed { witness: untried.witness, reason })
-          }
-
+    witness = outbox[done].witness
+    if outcome is :rejected(receipt) | :retry(receipt) {
+      reason = describe(receipt)
+      match after_refusal(receipt.stage, taken, receipt.is_server_fault) {
+        :send_again => continue
+        :skip_witness => missed.push(Missed { witness, reason })
+        :give_up => {
+          prove is_relay_unusable()
+          unsent = outbox[done..].map(outgoing => Missed { witness: outgoing.witness, reason })
+          prove every at in done..outbox.size { unsent[at - done].witness == outbox[at].witness }
+          proof both_are_listed(missed, unsent)
+          missed += unsent
           break
         }
       }
+    } else {
+      mailed.record_attempt(witness, root)
+      missed.push(Missed { witness, reason: "the relay didn't say whether it took the mail" })
     }
+
+    done += 1
   }
 
   session.close()
   missed
 }
 
-// A relay that takes only so many mails on a connection may refuse the next with any code, at any
-// step of it. A failure before those steps was on a new connection already.
-fn may_be_over_limit(outcome: mail.SendResult) -> Bool {
-  outcome is :rejected(receipt) | :retry(receipt)
-    and receipt.stage is :reset | :sender | :recipients | :data | :body | :end_of_data
+// Sends these mails until the relay doesn't take one. Returns how many it took, and what came of
+// the next, if there is one.
+fn send_while_taken(
+  edit session: mail.Session,
+  outbox: [Outgoing],
+  root: Root,
+  edit mailed: Ledger,
+) -> (Size, mail.SendResult?) {
+  for at, outgoing in outbox {
+    invariant every done in 0..at { was_accepted(outbox[done].witness) }
+    invariant is_up_to_date(mailed, old mailed, root)
+    invariant every witness: Text {
+      if (old mailed).may_hold(witness).has(root) { mailed.may_hold(witness).has(root) }
+    }
+
+    outcome = session.send(outgoing.message)
+    if outcome is not :accepted(_) { return (at, outcome) }
+    mailed.record_accepted(outgoing.witness, root)
+  }
+
+  (outbox.size, none)
 }
 
-// The library also blames the relay for a 530 to one address, which others may not get.
-fn would_fail_anyone(receipt: mail.Receipt) -> Bool {
-  receipt.is_server_fault
-    and receipt.stage is :connect | :greeting | :hello | :tls | :sign_in | :reset | :sender
+type NextStep = send_again | skip_witness | give_up
+
+// What to do about a mail that's refused after the relay has taken `taken` on that connection. The
+// first row that matches wins.
+table after_refusal(stage: mail.Stage, taken: Size, is_server_fault: Bool) -> NextStep {
+  // A relay that takes only so many mails on a connection may refuse the next with any code, at any
+  // of these steps. A failure at an earlier one was on a new connection already.
+  :reset or :sender or :recipients or :data or :body or :end_of_data | 1.. | _ => :send_again
+
+  // The relay hasn't been told who the mail is for, so the rest would only wait for the same
+  // failure, or repeat a wrong password. At a later step, it may only be refusing one address.
+  :connect or :greeting or :hello or :tls or :sign_in or :reset or :sender | _ | true => :give_up
+
+  _ | _ | _ => :skip_witness
 }
 
 fn mailbox(address: Address) -> smtp.Mailbox {
