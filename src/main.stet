@@ -91,11 +91,11 @@ const exit_unfinished: u8 = 3
 claim never uses network except [announce.mail_root]
 
 // Mail goes by the list as it was read during the turn.
-claim before announce.mail_root(_, setup, _) {
-  last Config.load returned listed and listed == setup
+claim before announce.mail_root(_, config, _) {
+  last Config.load returned config and config == config
 }
 
-// Nothing else changes the witnesses, the record of mail, or the range.
+// Nothing else changes the config, the ledger, or the range.
 claim never uses Config.save except [roster.add, roster.remove]
 claim never uses folder.Turn.remove_leftovers except [roster.remove]
 claim never uses Ledger.save except [announce.mail_root, roster.remove]
@@ -149,8 +149,8 @@ fn run(command: Command) -> u8 {
 
   match command {
     :init(options) => {
-      setup = Config { name: options.name, sender: options.sender, witnesses: options.witnesses }
-      init(options.folder.path(), setup)
+      config = Config { name: options.name, sender: options.sender, witnesses: options.witnesses }
+      init(options.folder.path(), config)
     }
     :sync(file, options) => return sync(options.folder.path(), options.start, file?.path())
     :append(entries, options) => return append(options.folder.path(), entries?.path())
@@ -188,9 +188,9 @@ fn run(command: Command) -> u8 {
   0
 }
 
-fn init(folder_path: Path, setup: Config) {
+fn init(folder_path: Path, config: Config) {
   turn = folder.take_turn(folder.open_or_create(folder_path))
-  turn.create_files([setup.new_file(), ledger.new_file()] + store.new_files())
+  turn.create_files([config.new_file(), ledger.new_file()] + store.new_files())
 }
 
 fn sync(folder_path: Path, start: EntryNumber, file: Path?) -> u8 {
@@ -207,7 +207,7 @@ fn sync(folder_path: Path, start: EntryNumber, file: Path?) -> u8 {
   claim before announce.mail_root { HeldStore.append returned _ }
 
   through = relay.from_environment()
-  (log, setup) = open_to_append(folder.open_to_edit(folder_path))
+  (log, config) = open_to_append(folder.open_to_edit(folder_path))
 
   // A reader stops at the size that its file first had. One from before the turn could lack lines
   // that another run has stored meanwhile.
@@ -217,7 +217,7 @@ fn sync(folder_path: Path, start: EntryNumber, file: Path?) -> u8 {
     fail e
   }
 
-  publish(log.append(edit input, :ignored), setup, through)
+  publish(log.append(edit input, :ignored), config, through)
 }
 
 fn append(folder_path: Path, entries: Path?) -> u8 {
@@ -227,28 +227,28 @@ fn append(folder_path: Path, entries: Path?) -> u8 {
   through = relay.from_environment()
   dir = folder.open_to_edit(folder_path)
   var input = reading.open(dir, entries, :append)
-  (log, setup) = open_to_append(dir)
-  publish(log.append(edit input, :kept), setup, through)
+  (log, config) = open_to_append(dir)
+  publish(log.append(edit input, :kept), config, through)
 }
 
 fn open_to_append(take dir: LogFolder) -> (HeldStore, Config) {
   log = HeldStore.open(dir)
-  setup = Config.load(log.turn)
+  config = Config.load(log.turn)
 
   // If the range was restored from an older copy, appending would fork its history.
   _ = prover.prove_consistency(log.store, Ledger.load(log.turn).last_mailed())
-  (log, setup)
+  (log, config)
 }
 
 // Prints and mails the root after an append. No failure here may look like one that calls for
 // appending the entries again.
-fn publish(log: HeldStore, setup: Config, through: mail.Relay) -> u8 {
+fn publish(log: HeldStore, config: Config, through: mail.Relay) -> u8 {
   var exit_code: u8 = 0
   io.write_stdout("{log.store.root}\n") catch e {
     exit_code = report(exit_unfinished, "the entries are stored, but printing the root failed: {e}")
   }
 
-  missed = announce.mail_root(log, setup, through) catch e {
+  missed = announce.mail_root(log, config, through) catch e {
     return report(exit_unfinished, "the entries are stored, but mailing failed: {e}")
   }
 
@@ -323,8 +323,8 @@ fn report_missed(missed: [announce.Missed]) {
   }
 }
 
-fn print_witnesses(setup: Config) {
-  io.write_stdout(setup.distinct_witnesses().map(witness => "{witness}\n").join(""))
+fn print_witnesses(config: Config) {
+  io.write_stdout(config.distinct_witnesses().map(witness => "{witness}\n").join(""))
 }
 
 fn read_input(file: Path?) -> List<u8> { io.reader_or_stdin(file).read_all() }

@@ -29,10 +29,10 @@ spec fn recipient(message: smtp.Mail) -> Str {
 
 // Whether the mail passes the verifier, with a proof from the last root that was mailed to anyone
 // and from each that its recipient may hold, and no root that was mailed is for more entries.
-spec fn follows_record(message: smtp.Mail, mailed: Ledger, root: Root) -> Bool {
-  shows_extension(message.text, mailed.last_mailed(), root)
-    and mailed.is_within(root.count)
-    and every held in mailed.may_hold(recipient(message)) {
+spec fn follows_ledger(message: smtp.Mail, ledger: Ledger, root: Root) -> Bool {
+  shows_extension(message.text, ledger.last_mailed(), root)
+    and ledger.is_within(root.count)
+    and every held in ledger.may_hold(recipient(message)) {
       shows_extension(message.text, held, root)
     }
 }
@@ -67,7 +67,7 @@ spec fn has_no_letter(witness: Str) -> Bool {
   any letter.write(_, _, addressee) failed _ { addressee == witness }
 }
 
-// Whether `now` is still a true record after the mails of `root` so far, if `earlier` was before
+// Whether `now` is still a true ledger after the mails of `root` so far, if `earlier` was before
 // them.
 spec fn is_up_to_date(now: Ledger, earlier: Ledger, root: Root) -> Bool {
   // Only a mail that the relay is known not to have taken is left out.
@@ -108,17 +108,17 @@ spec fn has_mail(witness: Str, outbox: [Outgoing]) -> Bool {
 }
 
 // Each witness gets a mail of their own, so one who fails doesn't hold up the others.
-pub fn mail_root(log: HeldStore, setup: Config, relay: mail.Relay) -> List<Missed>
+pub fn mail_root(log: HeldStore, config: Config, relay: mail.Relay) -> List<Missed>
     fails io.Error | Damaged | Rejection {
   spec root = log.store.root
 
   // Whatever is sent is for just one of the witnesses, who can follow it.
   claim before mail.Session.send(_, message) {
-    has_one_recipient(message) and any witness in setup.witnesses { witness == recipient(message) }
+    has_one_recipient(message) and any witness in config.witnesses { witness == recipient(message) }
   }
 
   claim before mail.Session.send(_, message) {
-    last Ledger.load returned earlier and follows_record(message, earlier, root)
+    last Ledger.load returned earlier and follows_ledger(message, earlier, root)
   }
 
   // If this run dies, the next one has to know that this witness may hold this root.
@@ -126,21 +126,21 @@ pub fn mail_root(log: HeldStore, setup: Config, relay: mail.Relay) -> List<Misse
     last Ledger.save(saved, _) returned _ and saved.may_hold(recipient(message)).has(root)
   }
 
-  // No save of the record leaves out a root that a witness may hold, or makes one up.
+  // No save of the ledger leaves out a root that a witness may hold, or makes one up.
   claim before Ledger.save(saved, _) {
     last Ledger.load returned earlier and is_up_to_date(saved, earlier, root)
   }
 
   // Each witness already had the root, or has now been mailed it, or is reported as missed.
   claim if succeeds {
-    last Ledger.load returned earlier and every witness in setup.witnesses {
+    last Ledger.load returned earlier and every witness in config.witnesses {
       not earlier.is_due(witness, root) or was_accepted(witness) or is_listed(witness, result)
     }
   }
 
   // Nobody goes without because of what happened to another witness's mail.
   claim if succeeds {
-    last Ledger.load returned earlier and every witness in setup.witnesses {
+    last Ledger.load returned earlier and every witness in config.witnesses {
       not earlier.is_due(witness, root)
         or was_offered(witness)
         or has_no_letter(witness)
@@ -151,17 +151,17 @@ pub fn mail_root(log: HeldStore, setup: Config, relay: mail.Relay) -> List<Misse
   claim never uses network except [mail.Session.send, mail.Session.close]
 
   earlier = Ledger.load(log.turn)
-  due = setup.distinct_witnesses().filter(witness => earlier.is_due(witness, log.store.root))
+  due = config.distinct_witnesses().filter(witness => earlier.is_due(witness, log.store.root))
 
   // Without this step, the claim about each witness takes a long search.
-  prove every witness in setup.witnesses { not earlier.is_due(witness, root) or due.has(witness) }
+  prove every witness in config.witnesses { not earlier.is_due(witness, root) or due.has(witness) }
   if due.is_empty() { return [] }
 
   // Every letter needs this proof. Without it the range may have been rolled back or replaced.
   _ = prover.prove_consistency(log.store, earlier.last_mailed())
 
   // Every letter is verified before any is recorded or sent.
-  (outbox, unwritten) = write_all(log.store, earlier, setup, due)
+  (outbox, unwritten) = write_all(log.store, earlier, config, due)
 
   var attempted = copy earlier
   for at, outgoing in outbox {
@@ -189,13 +189,13 @@ pub fn mail_root(log: HeldStore, setup: Config, relay: mail.Relay) -> List<Misse
 // The mail for each witness whose proofs can be read, and the witnesses who are left.
 fn write_all(
   log: Store,
-  mailed: Ledger,
-  setup: Config,
+  ledger: Ledger,
+  config: Config,
   witnesses: [Address],
 ) -> (List<Outgoing>, List<Missed>) fails Rejection {
   claim if succeeds {
     every outgoing in result.0 {
-      follows_record(outgoing.message, mailed, log.root)
+      follows_ledger(outgoing.message, ledger, log.root)
         and any witness in witnesses { witness == outgoing.witness }
     }
   }
@@ -206,10 +206,10 @@ fn write_all(
     }
   }
 
-  subject = "{setup.name}: root for {log.root.count.with_noun("entry", "entries")}"
+  subject = "{config.name}: root for {log.root.count.with_noun("entry", "entries")}"
   var outbox = List<Outgoing>(), missed = List<Missed>()
   for witness in witnesses {
-    text = letter.write(log, mailed, witness) catch failure {
+    text = letter.write(log, ledger, witness) catch failure {
       missed.push(match failure {
         Damaged(e) => Missed { witness, reason: "{e}", is_damage: true }
         io.Error(e) => Missed { witness, reason: "{e}" }
@@ -219,25 +219,25 @@ fn write_all(
       continue
     }
 
-    message = smtp.Mail { sender: mailbox(setup.sender), to: [mailbox(witness)], subject, text }
+    message = smtp.Mail { sender: mailbox(config.sender), to: [mailbox(witness)], subject, text }
     outbox.push(Outgoing { witness, message })
   }
 
   (outbox, missed)
 }
 
-// Sends the mails of this root, and records in `mailed` each that was or may have been sent.
+// Sends the mails of this root, and records in `ledger` each that was or may have been sent.
 fn send_all(
   outbox: [Outgoing],
   root: Root,
   relay: mail.Relay,
-  edit mailed: Ledger,
+  edit ledger: Ledger,
 ) -> List<Missed> {
   claim before mail.Session.send(_, message) {
     any outgoing in outbox { identical(outgoing.message, message) }
   }
 
-  claim is_up_to_date(mailed, old mailed, root)
+  claim is_up_to_date(ledger, old ledger, root)
   claim every outgoing in outbox {
     was_accepted(outgoing.witness) or is_listed(outgoing.witness, result)
   }
@@ -246,7 +246,7 @@ fn send_all(
 
   var session = mail.new_session(relay, mail.Options {}), missed = List<Missed>(), done: Size = 0
   while done < outbox.size {
-    invariant done <= outbox.size and is_up_to_date(mailed, old mailed, root)
+    invariant done <= outbox.size and is_up_to_date(ledger, old ledger, root)
     invariant every at in 0..done {
       was_accepted(outbox[at].witness) or is_listed(outbox[at].witness, missed)
     }
@@ -254,7 +254,7 @@ fn send_all(
     invariant every at in 0..done { was_offered(outbox[at].witness) }
     invariant has_tried_since_last_mail(1)
 
-    (taken, stop) = send_while_taken(edit session, outbox[done..], root, edit mailed)
+    (taken, stop) = send_while_taken(edit session, outbox[done..], root, edit ledger)
     done += taken
     outcome = stop else break
     if taken > 0 { session.close() }  // It may be at its limit, so the next mail gets a new one.
@@ -275,7 +275,7 @@ fn send_all(
         }
       }
     } else {
-      mailed.record_attempt(witness, root)
+      ledger.record_attempt(witness, root)
       missed.push(Missed { witness, reason: "the relay didn't say whether it took the mail" })
     }
 
@@ -292,18 +292,18 @@ fn send_while_taken(
   edit session: mail.Session,
   outbox: [Outgoing],
   root: Root,
-  edit mailed: Ledger,
+  edit ledger: Ledger,
 ) -> (Size, mail.SendResult?) {
   for at, outgoing in outbox {
     invariant every done in 0..at { was_accepted(outbox[done].witness) }
-    invariant is_up_to_date(mailed, old mailed, root)
+    invariant is_up_to_date(ledger, old ledger, root)
     invariant every witness: Text {
-      if (old mailed).may_hold(witness).has(root) { mailed.may_hold(witness).has(root) }
+      if (old ledger).may_hold(witness).has(root) { ledger.may_hold(witness).has(root) }
     }
 
     outcome = session.send(outgoing.message)
     if outcome is not :accepted(_) { return (at, outcome) }
-    mailed.record_accepted(outgoing.witness, root)
+    ledger.record_accepted(outgoing.witness, root)
   }
 
   (outbox.size, none)

@@ -1,4 +1,4 @@
-// What has been mailed to whom.
+// What has been mailed to whom. README.md calls this the record of mail.
 pub module
 
 import io

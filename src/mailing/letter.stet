@@ -39,17 +39,17 @@ pub proof fn witness_accepts(text: Str, old_root: Root, root: Root) {
 
 // Announces the log's latest root, with a proof from the last root that was mailed to anyone, and
 // from each that this witness may hold.
-pub fn write(log: Store, mailed: Ledger, witness: Str) -> Text
+pub fn write(log: Store, ledger: Ledger, witness: Str) -> Text
     fails io.Error | Damaged | Rejection {
-  claim if succeeds { shows_extension(result, mailed.last_mailed(), log.root) }
+  claim if succeeds { shows_extension(result, ledger.last_mailed(), log.root) }
   claim if succeeds {
-    every held in mailed.may_hold(witness) { shows_extension(result, held, log.root) }
+    every held in ledger.may_hold(witness) { shows_extension(result, held, log.root) }
   }
 
-  claim if succeeds { mailed.is_within(log.root.count) }
+  claim if succeeds { ledger.is_within(log.root.count) }
 
-  var proofs = List<ConsistencyProof>(), old_roots = mailed.may_hold(witness)
-  old_roots.push_unique(mailed.last_mailed())
+  var proofs = List<ConsistencyProof>(), old_roots = ledger.may_hold(witness)
+  old_roots.push_unique(ledger.last_mailed())
   for at, old_root in old_roots {
     invariant proofs.size == at and every done in 0..at { proofs[done].old_root == old_roots[done] }
 

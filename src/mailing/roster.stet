@@ -20,7 +20,7 @@ pub Refusal is Shown {
   }
 }
 
-// Puts the address at the end of the list, unless it's there already. Returns the new settings.
+// Puts the address at the end of the list, unless it's there already. Returns the new config.
 pub fn add(take dir: LogFolder, witness: Address) -> Config fails io.Error | Damaged {
   claim never uses files except [files.read, io.Folder.lock, io.Folder.sync, Config.save]
   claim before Config.save(saved, _) {
@@ -33,16 +33,16 @@ pub fn add(take dir: LogFolder, witness: Address) -> Config fails io.Error | Dam
   claim if succeeds { is_current(result) and result.witnesses.has(witness) }
 
   turn = take_turn_at_log(dir)
-  var setup = Config.load(turn)
-  if not setup.witnesses.has(witness) {
-    setup.witnesses.push(witness)
-    setup.save(turn)
+  var config = Config.load(turn)
+  if not config.witnesses.has(witness) {
+    config.witnesses.push(witness)
+    config.save(turn)
   }
 
-  setup
+  config
 }
 
-// Takes the address off the list, and out of the record of mail. Returns the new settings.
+// Takes the address off the list, and out of the ledger. Returns the new config.
 pub fn remove(take dir: LogFolder, witness: Address) -> Config fails io.Error | Damaged | Refusal {
   claim never uses files except [
     files.read,
@@ -75,7 +75,7 @@ pub fn remove(take dir: LogFolder, witness: Address) -> Config fails io.Error | 
 
   // Nobody is forgotten while they can still be mailed.
   claim before Ledger.save(_, _) {
-    any setup: Config { is_current(setup) and not setup.witnesses.has(witness) }
+    any config: Config { is_current(config) and not config.witnesses.has(witness) }
   }
 
   claim if succeeds {
@@ -88,10 +88,10 @@ pub fn remove(take dir: LogFolder, witness: Address) -> Config fails io.Error | 
 
   // It refuses only the last witness or a stranger, and then changes nothing.
   claim if fails Refusal(_) {
-    last Config.load returned listed
-      and last Ledger.load returned record
-      and (listed.witnesses.all(other => other == witness)
-        or not (listed.witnesses.has(witness) or record.latest.has(witness)))
+    last Config.load returned config
+      and last Ledger.load returned ledger
+      and (config.witnesses.all(other => other == witness)
+        or not (config.witnesses.has(witness) or ledger.latest.has(witness)))
   }
 
   claim if fails Refusal(_) {
@@ -100,10 +100,10 @@ pub fn remove(take dir: LogFolder, witness: Address) -> Config fails io.Error | 
 
   turn = take_turn_at_log(dir)
   earlier = Config.load(turn)
-  var mailed = Ledger.load(turn)
+  var ledger = Ledger.load(turn)
   is_listed = earlier.witnesses.has(witness)
-  is_on_record = mailed.latest.has(witness)
-  if not is_listed and not is_on_record { fail Refusal.unknown(witness) }
+  is_in_ledger = ledger.latest.has(witness)
+  if not is_listed and not is_in_ledger { fail Refusal.unknown(witness) }
   witnesses = Witnesses.of(earlier.witnesses.filter(other => other != witness))
     else fail Refusal.only_witness(witness)
 
@@ -112,30 +112,30 @@ pub fn remove(take dir: LogFolder, witness: Address) -> Config fails io.Error | 
 
   // The list goes first. Otherwise a crash could leave a witness whose next mail has no proof from
   // the root that they hold.
-  setup = Config { ..earlier, witnesses }
-  if is_listed { setup.save(turn) }
-  if is_on_record {
-    mailed.erase(witness)
-    mailed.save(turn)
+  config = Config { ..earlier, witnesses }
+  if is_listed { config.save(turn) }
+  if is_in_ledger {
+    ledger.erase(witness)
+    ledger.save(turn)
   }
 
-  setup
+  config
 }
 
-spec fn has_same_name_and_sender(setup: Config, earlier: Config) -> Bool {
-  setup.name == earlier.name and setup.sender == earlier.sender
+spec fn has_same_name_and_sender(config: Config, earlier: Config) -> Bool {
+  config.name == earlier.name and config.sender == earlier.sender
 }
 
-// Whether these are the settings that were last saved, or else those that were read.
-spec fn is_current(setup: Config) -> Bool {
+// Whether this is the config that was last saved, or else the one that was read.
+spec fn is_current(config: Config) -> Bool {
   if Config.save called {
-    last Config.save(saved, _) returned _ and saved == setup
+    last Config.save(saved, _) returned _ and saved == config
   } else {
-    last Config.load returned earlier and earlier == setup
+    last Config.load returned earlier and earlier == config
   }
 }
 
-// A folder has no log until it has a root, even if an unfinished `init` has left its settings.
+// A folder has no log until it has a root, even if an unfinished `init` has left its config.
 // Reading the root also makes durable whatever a killed run had saved, so that it can be built on.
 fn take_turn_at_log(take dir: LogFolder) -> Turn {
   turn = folder.take_turn(dir)
