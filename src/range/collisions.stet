@@ -97,15 +97,6 @@ proof fn same_joined(a: [Hash], b: [Hash]) {
 }
 
 // A root fixes the peaks.
-pub proof fn same_root_same_peaks(hashed: [List<u8>], a: Range, b: Range) {
-  require has_no_collision(hashed), has_root_input(hashed, a.peaks), has_root_input(hashed, b.peaks)
-  require a.root() == b.root()
-  claim a.peaks == b.peaks
-
-  root_fixes_peaks(hashed, a, b, a.root())
-}
-
-// The same, for ranges whose roots no code has worked out.
 pub proof fn root_fixes_peaks(hashed: [List<u8>], a: Range, b: Range, root: Root) {
   require has_no_collision(hashed), has_root_input(hashed, a.peaks), has_root_input(hashed, b.peaks)
   require a.has_root(root), b.has_root(root)

@@ -233,15 +233,7 @@ pub proof fn peaks_are_set_bits(range: Range, height: Height) {
   bits_of_leaf_count(range.peaks, height)
 }
 
-// The root depends only on the leaves, however they were appended.
-pub proof fn same_leaves_same_root(a: Range, b: Range, leaves: List<Hash>) {
-  require a.count == b.count, match_leaves(a.peaks, leaves, 0), match_leaves(b.peaks, leaves, 0)
-  claim a.root() == b.root()
-
-  same_leaves_same_peaks(a.peaks, b.peaks, leaves)
-}
-
-// Some leaves have just one root for each count.
+// Some leaves have just one root for each count, however they were appended.
 pub proof fn root_is_unique(a: Root, b: Root, leaves: [Hash]) {
   require is_root_of(a, leaves), is_root_of(b, leaves), a.count == b.count
 

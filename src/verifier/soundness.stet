@@ -65,7 +65,7 @@ pub proof fn rewritten_history_is_rejected(
       is some(evidence) {
     proof_has_true_peaks(hashed, held.range, offered, evidence)
   } else {
-    collisions.same_root_same_peaks(hashed, held.range, offered.range)
+    collisions.root_fixes_peaks(hashed, held.range, offered.range, held.range.root())
   }
 
   true_peaks_fix_entries(hashed, held, offered)
@@ -162,8 +162,8 @@ proof fn proof_has_true_peaks(
 
   if Range.new().extended(evidence.peaks) is some(old_range)
       and old_range.extended(evidence.added) is some(new_range) {
-    collisions.same_root_same_peaks(hashed, old_range, held)
-    collisions.same_root_same_peaks(hashed, new_range, offered.range)
+    collisions.root_fixes_peaks(hashed, old_range, held, held.root())
+    collisions.root_fixes_peaks(hashed, new_range, offered.range, offered.range.root())
     collisions.only_true_subtrees_append(hashed, offered.leaves, old_range.peaks, evidence.added)
   }
 }
@@ -196,7 +196,7 @@ proof fn proof_has_true_leaf(
   if Range.new().extended(evidence.before) is some(before)
       and before.extended([subtree]) is some(with_leaf)
       and with_leaf.extended(evidence.after) is some(whole) {
-    collisions.same_root_same_peaks(hashed, whole, log.range)
+    collisions.root_fixes_peaks(hashed, whole, log.range, log.range.root())
     collisions.only_true_subtrees_append(hashed, log.leaves, with_leaf.peaks, evidence.after)
     collisions.only_true_subtrees_append(hashed, log.leaves, before.peaks, [subtree])
   }
