@@ -3,31 +3,14 @@
 import fcntl
 import mmap
 import os
-import shutil
 import signal
-import subprocess
 import threading
 import time
 
-PROGRAM = os.environ["PROGRAM"]
-SETTINGS = {"SMTP_PLAIN": "127.0.0.1:1"}  # Mail isn't the point here, so storing ends with 3.
+from harness import Log, finish, start
+
 WAYS = ["named", "redirected", "partly read", "open to write"]
 HEADER = b"a line that the script has read\n"
-
-
-def run(*arguments, stdin=b""):
-    command = [PROGRAM, *arguments, "-d", "log"]
-    return subprocess.run(command, input=stdin, capture_output=True, env=SETTINGS, timeout=120)
-
-
-def log_files():
-    return {name: open(f"log/{name}", "rb").read() for name in os.listdir("log")}
-
-
-def new_log():
-    shutil.rmtree("log", ignore_errors=True)
-    assert run("init", "--from", "log@example.com", "--witness", "ann@example.com").returncode == 0
-    return log_files()
 
 
 def write(way, text, mode="wb"):
@@ -35,14 +18,12 @@ def write(way, text, mode="wb"):
         file.write(HEADER * (way == "partly read") + text)
 
 
-def start(command, way):
+def start_on_file(command, way):
+    if way == "named":
+        return start(command, "-d", "log", "in")
     with open("in", "r+b" if way == "open to write" else "rb", buffering=0) as file:
         file.seek(len(HEADER) * (way == "partly read"))
-        return subprocess.Popen(
-            [PROGRAM, command, "-d", "log"] + ["in"] * (way == "named"),
-            stdin=subprocess.DEVNULL if way == "named" else file,
-            stdout=subprocess.PIPE, stderr=subprocess.PIPE, env=SETTINGS,
-        )
+        return start(command, "-d", "log", stdin=file)
 
 
 def wait_until(is_ready):
@@ -52,16 +33,13 @@ def wait_until(is_ready):
         time.sleep(0.001)
 
 
-def expect_stored(process, text):
-    error = process.communicate(timeout=120)[1]
-    assert process.returncode == 3, (process.args, process.returncode, error)
-    assert run("check", stdin=text).stdout.endswith(b", 0 waiting\n")
+def expect_stored(log, process, text):
+    finish(process, exit_code=3)
+    assert log.run("check", stdin=text).endswith(", 0 waiting\n")
 
 
-def expect_refused(process, earlier):
-    output, error = process.communicate(timeout=120)
-    assert (process.returncode, output) == (2, b""), (process.args, process.returncode, error)
-    assert b"changed" in error and log_files() == earlier, error
+def expect_refused(log, process, earlier):
+    assert finish(process, exit_code=2, error=b"changed") == "" and log.files() == earlier
 
 
 def is_waiting(process):
@@ -74,36 +52,39 @@ def append_after(way, meanwhile):
     """Starts an append, and calls `meanwhile` as that waits for its turn."""
     folder = os.open("log", os.O_RDONLY)
     fcntl.flock(folder, fcntl.LOCK_EX)
-    process = start("append", way)
+    process = start_on_file("append", way)
     wait_until(lambda: is_waiting(process))
     meanwhile()
     os.close(folder)
     return process
 
 
+# The file is changed as append waits for its turn.
 for way in WAYS:
-    empty = new_log()
+    log = Log()
+    empty = log.files()
     write(way, b"ann paid 5\n")
-    expect_refused(append_after(way, lambda: write(way, b"bob paid 9000\n")), empty)
+    expect_refused(log, append_after(way, lambda: write(way, b"bob paid 9000\n")), empty)
 
     # A write to a page that's mapped and already changed leaves the file's times as they were.
     with open("in", "r+b") as file, mmap.mmap(file.fileno(), 0) as mapped:
         mapped[-2] = ord("1")
-        expect_refused(append_after(way, lambda: mapped.__setitem__(-2, ord("2"))), empty)
+        expect_refused(log, append_after(way, lambda: mapped.__setitem__(-2, ord("2"))), empty)
 
     def tidy_up():
         os.chmod("in", 0o400)
         os.remove("in")
 
-    expect_stored(append_after(way, tidy_up), b"bob paid 9002\n")
+    expect_stored(log, append_after(way, tidy_up), b"bob paid 9002\n")
 
 # The file is rewritten once sync has begun to write the hashes of its first lines.
 old, new = [b"".join(b"%s %d\n" % (word, n) for n in range(150_000)) for word in [b"ann", b"cyril"]]
 for way in WAYS:
     for _ in range(20):
-        empty = new_log()
+        log = Log()
+        empty = log.files()
         write(way, old)
-        process = start("sync", way)
+        process = start_on_file("sync", way)
         wait_until(lambda: os.path.getsize("log/range.mmr") > 0)
         process.send_signal(signal.SIGSTOP)
         if os.path.getsize("log/range.mmr") < 64 * 100_000:
@@ -114,12 +95,12 @@ for way in WAYS:
         raise AssertionError("sync was never stopped as it read")
     write(way, new, "r+b")
     process.send_signal(signal.SIGCONT)
-    expect_refused(process, empty)
-    expect_stored(start("sync", way), new)
+    expect_refused(log, process, empty)
+    expect_stored(log, start_on_file("sync", way), new)
 
 # A file that only grows is never refused, even in the middle of a line.
 for way in WAYS:
-    new_log()
+    log = Log()
     write(way, b"")
     is_done = threading.Event()
 
@@ -133,14 +114,11 @@ for way in WAYS:
     writer = threading.Thread(target=grow)
     writer.start()
     for _ in range(10):
-        process = start("sync", way)
-        error = process.communicate(timeout=120)[1]
-        assert process.returncode == 3, (way, process.returncode, error)
+        finish(start_on_file("sync", way), exit_code=3)
     is_done.set()
     writer.join()
-    expect_stored(start("sync", way), open("in", "rb").read().removeprefix(HEADER))
+    expect_stored(log, start_on_file("sync", way), open("in", "rb").read().removeprefix(HEADER))
 
 # A file in /proc is made afresh for each read, and can't be flushed. It's taken as a pipe is.
 for command in ["append", "sync"]:
-    new_log()
-    assert run(command, "/proc/sys/kernel/random/uuid").stdout.startswith(b"1:")
+    assert Log().run(command, "/proc/sys/kernel/random/uuid", exit_code=3).startswith("1:")
