@@ -35,6 +35,12 @@ def as_text(entries):
     return b"".join(entry + b"\n" for entry in entries)
 
 
+def many_entries():
+    """Five entries, of which one isn't text and one is 20 MB long, and then a million more."""
+    first = [b"plain", b"\xff\0 not text\r", b"x" * 20_000_000, b"a", b"b"]
+    return first + [b"event %d" % number for number in range(1_000_000)]
+
+
 class Log:
     """A new, empty log in the folder `log`, in place of any earlier one. Its runs get these
     options, unless they give their own."""

@@ -31,7 +31,7 @@ class Session(socketserver.BaseRequestHandler):
     def receive(self, command, operand):
         if command == "QUIT":
             raise ConnectionAbortedError
-        if (command == "RCPT" and not self.has_sender) or (command == "DATA" and not self.recipient):
+        if command == "RCPT" and not self.has_sender or command == "DATA" and not self.recipient:
             self.reply("503 out of order")
         elif not self.refuses(command, operand):
             self.obey(command, operand)
