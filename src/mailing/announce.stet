@@ -266,6 +266,8 @@ fn send_all(
         :send_again => continue
         :skip_witness => missed.push(Missed { witness, reason })
         :give_up => {
+          // Without this step, the claim that nobody is passed over takes a long search.
+          prove taken > 0 or has_tried_since_last_mail(2)
           prove is_relay_unusable()
           unsent = outbox[done..].map(outgoing => Missed { witness: outgoing.witness, reason })
           prove every at in done..outbox.size { unsent[at - done].witness == outbox[at].witness }
@@ -296,6 +298,7 @@ fn send_while_taken(
 ) -> (Size, mail.SendResult?) {
   for at, outgoing in outbox {
     invariant every done in 0..at { was_accepted(outbox[done].witness) }
+    invariant mail.Session.send.calls.size == at
     invariant is_up_to_date(ledger, old ledger, root)
     invariant every witness: Text {
       if (old ledger).may_hold(witness).has(root) { ledger.may_hold(witness).has(root) }

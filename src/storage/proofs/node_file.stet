@@ -45,6 +45,4 @@ pub proof fn leaf_extends_nodes(count: Count, written: Int) {
       == nodes_of(leaves, count - 1)[written..]
         + peaks.trees_ending_at(leaves, count, 0, count.trailing_zeros())
   }
-
-  layout.leaf_adds_nodes(count)
 }
