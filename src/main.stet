@@ -92,7 +92,7 @@ claim never uses network except [announce.mail_root]
 
 // Mail goes by the list as it was read during the turn.
 claim before announce.mail_root(_, config, _) {
-  last Config.load returned config and config == config
+  last Config.load returned loaded and loaded == config
 }
 
 // Nothing else changes the config, the ledger, or the range.
