@@ -1,4 +1,4 @@
-"""An SMTP relay on this machine, for the scripts."""
+"""An SMTP relay on this machine, for the scripts and for practice_relay.py."""
 import socket
 import socketserver
 import ssl
